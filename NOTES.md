@@ -1,0 +1,19 @@
+# Notes
+
+## Open questions
+- **Who turns away a deposed leader?** SPEC.md gives a batch no sender, and the current term also
+  moves with votes, which a log never sees. So the caller drops batches from older terms. The log
+  can't tell by the entries, since a new leader may rightly send entries of an old term.
+- **May an entry be applied before it's saved here?** SPEC.md doesn't say. It may not, so that a
+  crash never leaves the application ahead of its log.
+- **What if only some of a write's entries were replaced?** Its whole notice is ignored. The rest
+  count as saved with the notice of the next write.
+
+## Rules that always hold
+1. A committed entry is never replaced.
+2. A repeated or delayed batch that matches the log never shortens it.
+3. A late notice that entries were saved is ignored if those entries have since been replaced.
+4. Terms never decrease along the log.
+5. A refusal's hint skips whole terms, and never skips an entry that both copies share.
+6. Nothing is applied until it's committed and saved, and nothing is compacted until it's applied.
+7. A call that's refused or fails changes nothing.
