@@ -23,13 +23,35 @@ pub data Entry<Command: Owned> { term: Term, command: Command }
 // The application's state after every entry through `last`.
 pub data Snapshot<State: Owned> { last: Position, state: State }
 
-pub type LogError = term_decreases | out_of_indexes
+// What a leader sends: some entries, the one that they follow, and how far it has committed.
+pub data Batch<Command: Owned> {
+  after: Position,
+  entries: List<Entry<Command>>,
+  committed: Index = 0,
+}
+
+// What `accept` did. Unless it refused, the log now matches the sender's through the position.
+pub type Outcome =
+  | appended(Position)
+  | truncated(Position)  // A conflicting tail was dropped, and the batch's entries took its place.
+  | ignored(Position)    // The log already had all of the batch.
+  | refused(Position)    // The log lacks the entry that the batch follows. This is the hint.
+
+// The last place where the log may match the sender's, which is where to send from next.
+pub fn Outcome.position(self) -> Position {
+  match self {
+    :appended(at) | :truncated(at) | :ignored(at) | :refused(at) => at
+  }
+}
+
+pub type LogError = term_decreases | out_of_indexes | conflicts_with_committed
 
 LogError is Shown {
   fn text(self) -> LogLine {
     match self {
       :term_decreases => "an entry's term is lower than the one before it"
       :out_of_indexes => "an entry's index would be too large for an Int"
+      :conflicts_with_committed => "the sender's log conflicts with a committed entry"
     }
   }
 }
@@ -95,6 +117,119 @@ pub fn TermLog.append(edit self, term: Term, take command: Command) -> Position 
   @last()
 }
 
+// Takes a leader's batch. The caller has to drop batches from deposed leaders first.
+pub fn TermLog.accept(edit self, take batch: Batch<Command>) -> Outcome fails LogError {
+  spec was = old self
+  spec sent = old batch
+  spec sent_end = sent.after.index + sent.entries.size
+  spec follows = was.holds(sent.after.index, sent.after.term)
+  spec respects_committed = if follows {
+    was.matches(sent, was.committed)
+  } else {
+    sent.after.index > was.committed
+      and was.term_at(was.committed) is some(term)
+      and term <= sent.after.term
+  }
+
+  claim succeeds == (can_follow(sent.after, sent.entries) and respects_committed)
+  claim if fails or not follows { identical(self, was) }
+  claim identical(@snapshot, was.snapshot)
+  claim if succeeds and not follows {
+    result is :refused(hint) and was.last_possible_match(sent.after) == hint
+  }
+
+  claim if succeeds and follows {
+    result.position().index == sent_end
+      and @holds(sent_end, result.position().term)
+      and @matches(sent, sent_end)
+      and @committed == max(was.committed, min(sent.committed, sent_end))
+  }
+
+  claim if succeeds and follows {
+    if was.matches(sent, sent_end) {
+      result is :ignored(_) and identical(self, TermLog { ..was, committed: @committed })
+    } else if was.matches(sent, was.last().index) {
+      result == :appended(@last())
+    } else {
+      result == :truncated(@last())
+    }
+  }
+
+  // No entry is lost unless the batch conflicts with it, or with one before it.
+  claim every offset, entry in was.entries {
+    if was.matches(sent, was.snapshot.last.index + offset + 1) {
+      offset < @entries.size and identical(@entries[offset], entry)
+    }
+  }
+
+  // From there on, the entries are the batch's own.
+  claim every offset, entry in sent.entries {
+    index = sent.after.index + offset + 1
+    not (succeeds and follows)
+      or was.matches(sent, index)
+      or identical(@entries.get(index - @snapshot.last.index - 1), some(entry))
+  }
+
+  check_run(batch.after, batch.entries)
+  if not @agrees_with(batch.after) { return :refused(@hint_for(batch.after)) }
+
+  end = end_of(batch.after, batch.entries)
+  shared = @count_shared(batch)
+  var outcome = Outcome.ignored(end)
+  if shared < batch.entries.size {
+    kept = batch.after.index + shared
+    if kept < @committed { fail :conflicts_with_committed }
+    outcome = if kept < @last().index { :truncated(end) } else { :appended(end) }
+    @entries.truncate(kept - @snapshot.last.index)
+    batch.entries.remove_range(0, shared)
+    @entries.append(take batch.entries)
+  }
+
+  // Entries past the batch's end may not be the leader's, however far the leader has committed.
+  @committed = max(@committed, min(batch.committed, end.index))
+  outcome
+}
+
+// Like `has`, but it allows for what the snapshot stands for. Those entries are committed, so every
+// leader has them, and all that's still known of their terms is that none is above the snapshot's.
+fn TermLog.agrees_with(self, position: Position) -> Bool {
+  if position.index < @snapshot.last.index { return position.term <= @snapshot.last.term }
+  @has(position)
+}
+
+// Counts the entries at the start of a batch that the log already has.
+fn TermLog.count_shared(self, batch: Batch<Command>) -> Size {
+  require batch.entries.size <= Int.max_value() - batch.after.index
+
+  for offset, entry in batch.entries {
+    index = batch.after.index + offset + 1
+    if not @agrees_with(Position { index, term: entry.term }) { return offset }
+  }
+
+  batch.entries.size
+}
+
+fn TermLog.hint_for(self, missing: Position) -> Position fails LogError {
+  hint = @last_possible_match(missing) else fail :conflicts_with_committed
+  if missing.index <= @committed or hint.index < @committed { fail :conflicts_with_committed }
+  hint
+}
+
+// Finds the last entry that this log could share with a copy that ends at `other`. That copy has no
+// later index or term, so those terms are skipped whole. Returns none if the search ends before the
+// snapshot's last entry.
+pub fn TermLog.last_possible_match(self, other: Position) -> Position? {
+  claim if result is some(found) { @has(found) and is_within(found, other) }
+  claim every own: Position {
+    if @has(own) and is_within(own, other) { result is some(found) and own.index <= found.index }
+  }
+
+  start = @snapshot.last
+  if other.index < start.index or other.term < start.term { return none }
+  candidates = @entries.first_items(other.index - start.index)
+  end_of(start, candidates[..candidates.partition_point(entry => entry.term <= other.term)])
+}
+
 // Commits every entry through this position, if the log has it, and says whether that was news.
 // A leader passes the index that a majority has saved, and its own term, since a majority isn't
 // enough to commit an earlier leader's entry.
@@ -106,6 +241,21 @@ pub fn TermLog.commit(edit self, through: Position) -> Bool {
   if through.index <= @committed or not @has(through) { return false }
   @committed = through.index
   true
+}
+
+// Fails unless these entries can follow `start` in a log.
+fn check_run<Command: Owned>(start: Position, entries: [Entry<Command>]) fails LogError {
+  claim succeeds == can_follow(start, entries)
+
+  if entries.size > Int.max_value() - start.index { fail :out_of_indexes }
+  var previous = start.term
+  for offset, entry in entries {
+    invariant previous == if offset == 0 { start.term } else { entries[offset - 1].term }
+    invariant terms_never_decrease(start.term, entries[..offset])
+
+    if entry.term < previous { fail :term_decreases }
+    previous = entry.term
+  }
 }
 
 // The position that's reached when these entries follow `start`.
@@ -121,6 +271,31 @@ pub spec fn terms_never_decrease<Command: Owned>(first: Int, entries: [Entry<Com
   every later in 0..entries.size {
     first <= entries[later].term
       and every earlier in 0..later { entries[earlier].term <= entries[later].term }
+  }
+}
+
+pub spec fn can_follow<Command: Owned>(start: Position, entries: [Entry<Command>]) -> Bool {
+  start.index + entries.size <= Int.max_value() and terms_never_decrease(start.term, entries)
+}
+
+// Whether a log that ends at `end` could have this position.
+pub spec fn is_within(position: Position, end: Position) -> Bool {
+  position.index <= end.index and position.term <= end.term
+}
+
+// The log has an entry of this term at this index, or its snapshot may stand for one.
+pub spec fn TermLog.holds(self, index: Int, term: Int) -> Bool {
+  offset = index - @snapshot.last.index
+  if offset < 0 { return term <= @snapshot.last.term }
+  if offset == 0 { return term == @snapshot.last.term }
+  offset <= @entries.size and @entries[offset - 1].term == term
+}
+
+// The log holds each of the batch's entries, as far as this index.
+pub spec fn TermLog.matches(self, batch: Batch<Command>, through: Int) -> Bool {
+  every offset, entry in batch.entries {
+    index = batch.after.index + offset + 1
+    index > through or @holds(index, entry.term)
   }
 }
 

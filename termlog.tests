@@ -33,3 +33,62 @@ test "only a position that the log has is committed, and commits never go back" 
   expect not log.commit(at(1, 1))
   expect log.committed == 3
 }
+
+fn batch_of(after: Position, terms: [Term], committed: Index = 0) -> Batch<Text> {
+  Batch { after, entries: terms.map(term => Entry<Text> { term, command: "sent" }), committed }
+}
+
+test "a batch that overlaps the end adds only what's new" {
+  var log = log_of([1, 1])
+  expect log.accept(batch_of(at(1, 1), [1, 2])) == :appended(at(3, 2))
+  expect log.entries.map(entry => entry.command) == ["own", "own", "sent"]
+}
+
+test "a repeated or delayed batch doesn't shorten the log" {
+  var log = log_of([1, 1, 2, 2])
+  expect log.accept(batch_of(at(0, 0), [1, 1, 2, 2])) == :ignored(at(4, 2))
+  expect log.accept(batch_of(at(1, 1), [1])) == :ignored(at(2, 1))
+  expect log.accept(batch_of(at(1, 1), [])) == :ignored(at(1, 1))
+  expect terms_of(log) == [1, 1, 2, 2]
+}
+
+test "the tail is replaced from the first conflict" {
+  var log = log_of([1, 1, 3, 3, 3])
+  term = each(2, 4)
+  expect log.accept(batch_of(at(1, 1), [1, term])) == :truncated(at(3, term))
+  expect log.entries.map(entry => entry.command) == ["own", "own", "sent"]
+}
+
+test "a batch that conflicts with a committed entry fails" {
+  var log = log_of([1, 2, 2])
+  expect log.commit(at(2, 2))
+  expect log.accept(batch_of(at(1, 1), [3])) fails :conflicts_with_committed
+  expect log.accept(batch_of(at(2, 3), [3])) fails :conflicts_with_committed
+  expect log.accept(batch_of(at(9, 1), [])) fails :conflicts_with_committed
+  expect terms_of(log) == [1, 2, 2]
+  expect log.accept(batch_of(at(2, 2), [3])) == :truncated(at(3, 3))
+}
+
+test "a batch that no log could hold fails" {
+  var log = log_of([2, 2])
+  expect log.accept(batch_of(at(1, 2), [1])) fails :term_decreases
+  expect log.accept(batch_of(at(1, 2), [4, 3])) fails :term_decreases
+  expect log.accept(batch_of(at(Int.max_value(), 2), [2])) fails :out_of_indexes
+  expect terms_of(log) == [2, 2]
+}
+
+test "a batch commits no further than its own end" {
+  var log = log_of([1, 1, 1])
+  _ = log.accept(batch_of(at(1, 1), [1], committed: 9))
+  expect log.committed == 2
+  _ = log.accept(batch_of(at(3, 1), [], committed: 1))
+  expect log.committed == 2
+}
+
+test "a refusal's hint skips the terms that the sender can't have" {
+  var log = log_of([1, 1, 3, 3, 4, 4])
+  expect log.accept(batch_of(at(6, 2), [5], committed: 6)) == :refused(at(2, 1))
+  expect log.accept(batch_of(at(6, 3), [])) == :refused(at(4, 3))
+  expect log.accept(batch_of(at(90, 5), [])) == :refused(at(6, 4))
+  expect log.last() == at(6, 4) and log.committed == 0
+}
