@@ -230,6 +230,31 @@ pub fn TermLog.last_possible_match(self, other: Position) -> Position? {
   end_of(start, candidates[..candidates.partition_point(entry => entry.term <= other.term)])
 }
 
+// Builds a leader's next batch for a follower, from the position in that follower's latest Outcome,
+// or from `last()` if it hasn't answered yet. Returns none if the follower needs the snapshot.
+pub fn TermLog.batch_for<Command: Owned + Copy, State: Owned>(
+  self,
+  follower: Position,
+  max_entries: Size,
+) -> Batch<Command>? {
+  claim result?.after == @last_possible_match(follower)
+  claim if result is some(batch) {
+    from = batch.after.index - @snapshot.last.index
+    identical(batch.entries, @entries[from..min(from + max_entries, @entries.size)])
+      and batch.committed == @committed
+  }
+
+  after = try @last_possible_match(follower)
+  entries = @entries_after(after.index).first_items(max_entries)
+  Batch { after, entries, committed: @committed }
+}
+
+fn TermLog.entries_after(self, index: Index) -> [Entry<Command>] {
+  require 0 <= index - @snapshot.last.index <= @entries.size
+
+  @entries[index - @snapshot.last.index..]
+}
+
 // Commits every entry through this position, if the log has it, and says whether that was news.
 // A leader passes the index that a majority has saved, and its own term, since a majority isn't
 // enough to commit an earlier leader's entry.

@@ -92,3 +92,47 @@ test "a refusal's hint skips the terms that the sender can't have" {
   expect log.accept(batch_of(at(90, 5), [])) == :refused(at(6, 4))
   expect log.last() == at(6, 4) and log.committed == 0
 }
+
+test "a batch has at most as many entries as were asked for" {
+  var log = log_of([1, 1, 2, 3])
+  expect log.commit(at(3, 2))
+  batch = log.batch_for(at(1, 1), 2) else panic("nothing is compacted")
+  expect batch.after == at(1, 1) and batch.entries == log.entries[1..3] and batch.committed == 3
+  expect log.batch_for(log.last(), 2)?.entries == []
+}
+
+// Sends batches until the follower has all of the leader's log, and counts the refusals.
+fn catch_up(leader: TextLog, edit follower: TextLog) -> Int {
+  var position = leader.last(), refusals = 0
+  loop {
+    outcome = follower.accept(leader.batch_for(position, 100) else panic("nothing is compacted"))
+    position = outcome.position()
+    if outcome is :refused(_) { refusals += 1 }
+    if position == leader.last() { return refusals }
+  }
+}
+
+test "the followers in figure 7 of the Raft paper catch up" {
+  leader = log_of([1, 1, 1, 4, 4, 5, 5, 6, 6, 6, 8])
+  followers: List<List<Term>> = [
+    [1, 1, 1, 4, 4, 5, 5, 6, 6],
+    [1, 1, 1, 4],
+    [1, 1, 1, 4, 4, 5, 5, 6, 6, 6, 6],
+    [1, 1, 1, 4, 4, 5, 5, 6, 6, 6, 7, 7],
+    [1, 1, 1, 4, 4, 4, 4],
+    [1, 1, 1, 2, 2, 2, 3, 3, 3, 3, 3],
+  ]
+
+  for terms in followers {
+    var follower = log_of(terms)
+    expect catch_up(leader, edit follower) == 1
+    expect follower.entries == leader.entries
+  }
+}
+
+test "long terms that alternate between two copies cost one refusal each" {
+  leader = log_of([1, 3, 5, 7].flat_map(term => List.filled(1000, Term(term))))
+  var follower = log_of([1, 2, 4, 6].flat_map(term => List.filled(1000, Term(term))))
+  expect catch_up(leader, edit follower) == 3
+  expect follower.entries == leader.entries
+}
