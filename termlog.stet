@@ -7,6 +7,8 @@ pub module
 
 must only panic explicitly
 
+import ./saving
+
 // Entries are numbered from 1. Index 0 is the place before the first.
 pub type Index = Int where it >= 0
 
@@ -44,6 +46,14 @@ pub fn Outcome.position(self) -> Position {
   }
 }
 
+// Names one write of one log. It means nothing to another log, or after a restart.
+pub type WriteId { number: Int }
+
+pub WriteId is Equal
+
+// A job for storage: delete the stored entries after `after`, and then put these in their place.
+pub data Write<Command: Owned> { id: WriteId, after: Index, entries: List<Entry<Command>> }
+
 pub type LogError = term_decreases | out_of_indexes | conflicts_with_committed
 
 LogError is Shown {
@@ -62,11 +72,38 @@ pub type TermLog<Command: Owned, State: Owned> {
   // The entries after the snapshot.
   pub readonly entries: List<Entry<Command>>,
   pub readonly committed: Index,
+  saving: saving.Progress,
 }
   claim terms_never_decrease(@snapshot.last.term, @entries)
   claim @snapshot.last.index <= @committed <= @snapshot.last.index + @entries.size
   claim @snapshot.last.index + @entries.size <= Int.max_value()
-  claim every pub method { keeps_committed(old self, self) }
+  claim @saving.handed_out <= @snapshot.last.index + @entries.size
+  claim @snapshot.last.index <= @saving.handed_out
+
+  // A committed entry is never replaced.
+  claim every pub method {
+    @committed >= old @committed and @keeps(old self, old @committed)
+  }
+
+  // A notice is only awaited for as long as none of its write's entries has been replaced.
+  claim every pub method {
+    every id: WriteId, through: Int {
+      if (old self).has_issued(id) and @awaits(id, through) {
+        (old self).awaits(id, through) and @keeps(old self, through)
+      }
+    }
+  }
+
+  claim every pub method {
+    every id: WriteId {
+      if (old self).has_issued(id) { @has_issued(id) }
+    }
+  }
+
+  // Nothing but a notice makes an entry count as saved.
+  claim every pub method except [mark_saved] {
+    @saved() <= (old self).saved() and @keeps(old self, @saved())
+  }
 
 // Makes an empty log, for an application that starts in this state.
 pub fn TermLog.new(take state: State) -> TermLog<Command, State> {
@@ -76,6 +113,7 @@ pub fn TermLog.new(take state: State) -> TermLog<Command, State> {
     snapshot: Snapshot { last: Position { index: 0, term: 0 }, state },
     entries: [],
     committed: 0,
+    saving: saving.Progress(0),
   }
 }
 
@@ -179,8 +217,13 @@ pub fn TermLog.accept(edit self, take batch: Batch<Command>) -> Outcome fails Lo
   if shared < batch.entries.size {
     kept = batch.after.index + shared
     if kept < @committed { fail :conflicts_with_committed }
-    outcome = if kept < @last().index { :truncated(end) } else { :appended(end) }
-    @entries.truncate(kept - @snapshot.last.index)
+    outcome = :appended(end)
+    if kept < @last().index {
+      outcome = :truncated(end)
+      @saving.forget_after(kept)
+      @entries.truncate(kept - @snapshot.last.index)
+    }
+
     batch.entries.remove_range(0, shared)
     @entries.append(take batch.entries)
   }
@@ -258,7 +301,7 @@ fn TermLog.entries_after(self, index: Index) -> [Entry<Command>] {
 // Commits every entry through this position, if the log has it, and says whether that was news.
 // A leader passes the index that a majority has saved, and its own term, since a majority isn't
 // enough to commit an earlier leader's entry.
-pub fn TermLog.commit(edit self, through: Position) -> Bool {
+pub fn TermLog.commit(edit self, through: Position) -> ignorable Bool {
   claim result == (@has(through) and through.index > old @committed)
   claim @committed == if result { through.index } else { old @committed }
   claim identical(self, TermLog { ..old self, committed: @committed })
@@ -266,6 +309,42 @@ pub fn TermLog.commit(edit self, through: Position) -> Bool {
   if through.index <= @committed or not @has(through) { return false }
   @committed = through.index
   true
+}
+
+// The index through which storage is known to match the log. A follower may acknowledge no more
+// than this, and a leader counts this as its own share of a majority.
+pub fn TermLog.saved(self) -> Index { @saving.saved }
+
+// Hands out whatever storage hasn't been asked to save yet. Several writes may be in flight, but
+// storage has to do every one of them, in order, so retry one that fails.
+pub fn TermLog.next_write<Command: Owned + Copy, State: Owned>(edit self) -> Write<Command>? {
+  claim identical(self, TermLog { ..old self, saving: @saving })
+  claim (result is none) == (old @saving.handed_out == @last().index)
+  claim if result is some(write) {
+    write.after == old @saving.handed_out
+      and identical(write.entries, @entries[write.after - @snapshot.last.index..])
+      and not (old self).has_issued(write.id)
+      and @has_issued(write.id)
+      and @awaits(write.id, @last().index)
+  }
+
+  after = @saving.handed_out
+  end = @last().index
+  if after == end { return none }
+  Write { id: WriteId { number: @saving.start_write(end) }, after, entries: @entries_after(after) }
+}
+
+// Takes the notice that a write is durable, along with all those before it. Returns false, and
+// changes nothing, if it's old news or any of that write's entries has since been replaced.
+pub fn TermLog.mark_saved(edit self, id: WriteId) -> ignorable Bool {
+  claim if result { (old self).awaits(id, @saved()) } else { identical(self, old self) }
+  claim every through: Int {
+    if (old self).awaits(id, through) { result and @saved() == through }
+  }
+
+  claim identical(self, TermLog { ..old self, saving: @saving })
+
+  @saving.finish_write(id.number)
 }
 
 // Fails unless these entries can follow `start` in a log.
@@ -324,16 +403,17 @@ pub spec fn TermLog.matches(self, batch: Batch<Command>, through: Int) -> Bool {
   }
 }
 
-// Whatever was committed still is, and is the same, unless a snapshot now stands for it.
-pub spec fn keeps_committed<Command: Owned, State: Owned>(
-  before: TermLog<Command, State>,
-  after: TermLog<Command, State>,
-) -> Bool {
-  start = after.snapshot.last.index
-  before.committed <= after.committed
-    and before.snapshot.last.index <= start
-    and (start > before.committed or before.has(after.snapshot.last))
-    and every index in start + 1..=before.committed {
-      identical(after.get(index), before.get(index))
-    }
+// The entries through this index are as they were, apart from those that a snapshot now stands for.
+pub spec fn TermLog.keeps(self, before: TermLog<Command, State>, through: Int) -> Bool {
+  start = @snapshot.last.index
+  before.snapshot.last.index <= start
+    and (start > through or before.has(@snapshot.last))
+    and every index in start + 1..=through { identical(@get(index), before.get(index)) }
+}
+
+pub spec fn TermLog.has_issued(self, id: WriteId) -> Bool { id.number < @saving.next_id }
+
+// Whether a notice of this write would be taken to mean that the log is saved through this index.
+pub spec fn TermLog.awaits(self, id: WriteId, through: Int) -> Bool {
+  @saving.awaits(id.number, through)
 }

@@ -136,3 +136,58 @@ test "long terms that alternate between two copies cost one refusal each" {
   expect catch_up(leader, edit follower) == 3
   expect follower.entries == leader.entries
 }
+
+fn write_of(edit log: TextLog) -> Write<Text> { log.next_write() else panic("nothing to write") }
+
+test "each entry is handed to storage once, and is saved when the notice comes" {
+  var log = log_of([1, 1])
+  first = write_of(edit log)
+  expect first.after == 0 and first.entries == log.entries
+  expect log.next_write() is none
+  _ = log.append(1, "c")
+  second = write_of(edit log)
+  expect second.after == 2 and second.entries == log.entries[2..]
+  expect log.saved() == 0
+  expect log.mark_saved(first.id) and log.saved() == 2
+  expect log.mark_saved(second.id) and log.saved() == 3
+}
+
+test "a notice covers the earlier writes, whose own notices are then old news" {
+  var log = log_of([1])
+  first = write_of(edit log)
+  _ = log.append(1, "b")
+  second = write_of(edit log)
+  expect log.mark_saved(second.id)
+  expect not log.mark_saved(each(first.id, second.id))
+  expect log.saved() == 2
+}
+
+test "replaced entries have to be saved again" {
+  var log = log_of([1, 1, 1])
+  log.mark_saved(write_of(edit log).id)
+  _ = log.accept(batch_of(at(1, 1), [2]))
+  expect log.saved() == 1
+  write = write_of(edit log)
+  expect write.after == 1 and write.entries == log.entries[1..]
+}
+
+test "a late notice is ignored only if its own entries were replaced" {
+  var log = log_of([1])
+  kept = write_of(edit log)
+  _ = log.append(1, "b")
+  replaced = write_of(edit log)
+  _ = log.accept(batch_of(at(1, 1), [2, 2]))
+  expect not log.mark_saved(replaced.id) and log.saved() == 0
+  expect log.mark_saved(kept.id) and log.saved() == 1
+}
+
+test "a late notice is ignored even if the replaced entry has come back" {
+  var log = log_of([1])
+  first = write_of(edit log)
+  _ = log.accept(batch_of(at(0, 0), [2]))
+  overwrite = write_of(edit log)
+  _ = log.accept(batch_of(at(0, 0), [1]))
+  again = write_of(edit log)
+  expect not log.mark_saved(first.id) and not log.mark_saved(overwrite.id) and log.saved() == 0
+  expect log.mark_saved(again.id) and log.saved() == 1
+}
