@@ -51,10 +51,28 @@ pub type WriteId { number: Int }
 
 pub WriteId is Equal
 
-// A job for storage: delete the stored entries after `after`, and then put these in their place.
-pub data Write<Command: Owned> { id: WriteId, after: Index, entries: List<Entry<Command>> }
+// A job for storage. Unless it's done atomically, its steps have to become durable in this order:
+// 1. Delete the stored entries whose index is above `after`, from the last one back.
+// 2. Store the snapshot, if there is one. The entries that it stands for may then be deleted.
+// 3. Store the entries, the first of them at index `after + 1`.
+pub data Write<Command: Owned, State: Owned> {
+  id: WriteId,
+  after: Index,
+  snapshot: Snapshot<State>?,
+  entries: List<Entry<Command>>,
+}
 
-pub type LogError = term_decreases | out_of_indexes | conflicts_with_committed
+// What the application should do next.
+pub type Work<Command: Owned, State: Owned> =
+  | load(read Snapshot<State>)
+  | run([Entry<Command>])  // The first of these is at index `applied + 1`.
+
+pub type LogError =
+  | term_decreases
+  | out_of_indexes
+  | conflicts_with_committed
+  | not_ready
+  | not_applied
 
 LogError is Shown {
   fn text(self) -> LogLine {
@@ -62,6 +80,8 @@ LogError is Shown {
       :term_decreases => "an entry's term is lower than the one before it"
       :out_of_indexes => "an entry's index would be too large for an Int"
       :conflicts_with_committed => "the sender's log conflicts with a committed entry"
+      :not_ready => "an entry can't be applied until it's committed and saved"
+      :not_applied => "an entry can't be compacted until it's applied"
     }
   }
 }
@@ -72,13 +92,17 @@ pub type TermLog<Command: Owned, State: Owned> {
   // The entries after the snapshot.
   pub readonly entries: List<Entry<Command>>,
   pub readonly committed: Index,
+  pub readonly applied: Index,
   saving: saving.Progress,
+  // Whether the snapshot has yet to go into a write.
+  is_snapshot_new: Bool = false,
 }
   claim terms_never_decrease(@snapshot.last.term, @entries)
   claim @snapshot.last.index <= @committed <= @snapshot.last.index + @entries.size
   claim @snapshot.last.index + @entries.size <= Int.max_value()
   claim @saving.handed_out <= @snapshot.last.index + @entries.size
   claim @snapshot.last.index <= @saving.handed_out
+  claim @applied <= @committed and @applied <= @saving.saved
 
   // A committed entry is never replaced.
   claim every pub method {
@@ -113,6 +137,7 @@ pub fn TermLog.new(take state: State) -> TermLog<Command, State> {
     snapshot: Snapshot { last: Position { index: 0, term: 0 }, state },
     entries: [],
     committed: 0,
+    applied: 0,
     saving: saving.Progress(0),
   }
 }
@@ -317,12 +342,15 @@ pub fn TermLog.saved(self) -> Index { @saving.saved }
 
 // Hands out whatever storage hasn't been asked to save yet. Several writes may be in flight, but
 // storage has to do every one of them, in order, so retry one that fails.
-pub fn TermLog.next_write<Command: Owned + Copy, State: Owned>(edit self) -> Write<Command>? {
-  claim identical(self, TermLog { ..old self, saving: @saving })
-  claim (result is none) == (old @saving.handed_out == @last().index)
+pub fn TermLog.next_write<Command: Owned + Copy, State: Owned + Copy>(
+  edit self,
+) -> Write<Command, State>? {
+  claim identical(self, TermLog { ..old self, saving: @saving, is_snapshot_new: false })
+  claim (result is none) == (old @saving.handed_out == @last().index and not old @is_snapshot_new)
   claim if result is some(write) {
     write.after == old @saving.handed_out
       and identical(write.entries, @entries[write.after - @snapshot.last.index..])
+      and identical(write.snapshot, if old @is_snapshot_new { some(@snapshot) } else { none })
       and not (old self).has_issued(write.id)
       and @has_issued(write.id)
       and @awaits(write.id, @last().index)
@@ -330,8 +358,14 @@ pub fn TermLog.next_write<Command: Owned + Copy, State: Owned>(edit self) -> Wri
 
   after = @saving.handed_out
   end = @last().index
-  if after == end { return none }
-  Write { id: WriteId { number: @saving.start_write(end) }, after, entries: @entries_after(after) }
+  has_snapshot = replace(edit @is_snapshot_new, false)
+  if after == end and not has_snapshot { return none }
+  Write {
+    id: WriteId { number: @saving.start_write(end) },
+    after,
+    snapshot: if has_snapshot { @snapshot } else { none },
+    entries: @entries_after(after),
+  }
 }
 
 // Takes the notice that a write is durable, along with all those before it. Returns false, and
@@ -345,6 +379,68 @@ pub fn TermLog.mark_saved(edit self, id: WriteId) -> ignorable Bool {
   claim identical(self, TermLog { ..old self, saving: @saving })
 
   @saving.finish_write(id.number)
+}
+
+// Lends what's committed and saved but not yet applied, until `mark_applied` says that it's done.
+pub fn TermLog.next_to_apply(self) -> Work<Command, State>? {
+  claim match result {
+    none => @applied == @ready() or @ready() < @snapshot.last.index
+    some(:load(snapshot)) => {
+      identical(snapshot, @snapshot) and @applied < snapshot.last.index <= @ready()
+    }
+    some(:run(entries)) => {
+      0 < entries.size and entries.size == @ready() - @applied and every offset, entry in entries {
+        identical(@entries.get(@applied + offset - @snapshot.last.index), some(entry))
+      }
+    }
+  }
+
+  if @applied == @ready() or @ready() < @snapshot.last.index { return none }
+  if @applied < @snapshot.last.index { return :load(@snapshot) }
+  :run(@entries_after(@applied)[..@ready() - @applied])
+}
+
+// Records that the application has got this far. An index that it had already passed is ignored.
+pub fn TermLog.mark_applied(edit self, through: Index) fails LogError {
+  claim fails == (through > @committed or through > @saved())
+  claim @applied == if succeeds { max(old @applied, through) } else { old @applied }
+  claim identical(self, TermLog { ..old self, applied: @applied })
+
+  if through > @ready() { fail :not_ready }
+  @applied = max(@applied, through)
+}
+
+// How far the application may go. Waiting for the save keeps it from being ahead of the log after
+// a crash.
+fn TermLog.ready(self) -> Index {
+  claim result == min(@committed, @saving.saved)
+
+  min(@committed, @saved())
+}
+
+// Replaces the entries through this index with the state that applying them led to. Returns false
+// if the log's snapshot is already that recent, as when a leader's came while this one was made.
+pub fn TermLog.compact(edit self, through: Index, take state: State) -> ignorable Bool
+    fails LogError {
+  spec is_newer = through > old @snapshot.last.index
+
+  claim fails == (is_newer and through > @applied)
+  claim if fails or not is_newer { identical(self, old self) }
+  claim if succeeds { result == is_newer }
+  claim if succeeds and is_newer {
+    @snapshot.last.index == through and identical(@snapshot.state, old state)
+  }
+
+  claim @last() == (old self).last() and @keeps(old self, @last().index)
+  claim @committed == old @committed and @applied == old @applied
+
+  if through <= @snapshot.last.index { return false }
+  if through > @applied { fail :not_applied }
+  count = through - @snapshot.last.index
+  @snapshot = Snapshot { last: end_of(@snapshot.last, @entries[..count]), state }
+  @is_snapshot_new = true
+  @entries.remove_range(0, count)
+  true
 }
 
 // Fails unless these entries can follow `start` in a log.

@@ -137,7 +137,9 @@ test "long terms that alternate between two copies cost one refusal each" {
   expect follower.entries == leader.entries
 }
 
-fn write_of(edit log: TextLog) -> Write<Text> { log.next_write() else panic("nothing to write") }
+fn write_of(edit log: TextLog) -> Write<Text, Text> {
+  log.next_write() else panic("nothing to write")
+}
 
 test "each entry is handed to storage once, and is saved when the notice comes" {
   var log = log_of([1, 1])
@@ -190,4 +192,57 @@ test "a late notice is ignored even if the replaced entry has come back" {
   again = write_of(edit log)
   expect not log.mark_saved(first.id) and not log.mark_saved(overwrite.id) and log.saved() == 0
   expect log.mark_saved(again.id) and log.saved() == 1
+}
+
+test "an entry is applied only once it's both committed and saved" {
+  var log = log_of([1, 2])
+  write = write_of(edit log)
+  log.commit(at(1, 1))
+  expect log.next_to_apply() is none
+  expect log.mark_applied(1) fails :not_ready
+
+  log.mark_saved(write.id)
+  expect log.next_to_apply() is some(:run(entries)) and entries == log.entries[..1]
+  expect log.mark_applied(2) fails :not_ready
+  log.mark_applied(1)
+  log.mark_applied(0)
+  expect log.applied == 1 and log.next_to_apply() is none
+}
+
+// A saved log, whose snapshot stands for the entries through this index.
+fn compacted_log(terms: [Term], through: Index) -> TextLog {
+  var log = log_of(terms)
+  log.mark_saved(write_of(edit log).id)
+  log.commit(at(through, terms[through - 1]))
+  log.mark_applied(through)
+  log.compact(through, "own state")
+  log
+}
+
+test "a snapshot replaces an applied prefix, and goes to storage once" {
+  var log = compacted_log([1, 2, 3], 2)
+  expect log.snapshot == Snapshot<Text> { last: at(2, 2), state: "own state" }
+  expect log.get(2) is none and log.term_at(1) is none and log.term_at(2) == 2
+  expect terms_of(log) == [3] and log.last() == at(3, 3) and log.saved() == 3
+
+  write = write_of(edit log)
+  expect write.after == 3 and write.snapshot == log.snapshot and write.entries == []
+  expect not log.compact(2, "stale")
+  expect log.compact(3, "early") fails :not_applied
+  expect log.next_write() is none
+}
+
+test "a delayed batch may start inside the snapshot" {
+  var log = compacted_log([1, 1, 2, 2], 3)
+  expect log.accept(batch_of(at(0, 0), [1])) == :ignored(at(1, 1))
+  expect log.accept(batch_of(at(0, 0), [3])) fails :conflicts_with_committed
+  expect log.accept(batch_of(at(1, 1), [1, 1, 3])) fails :conflicts_with_committed
+  expect log.accept(batch_of(at(1, 1), [1, 2, 2, 3])) == :appended(at(5, 3))
+  expect terms_of(log) == [2, 3]
+}
+
+test "no batch can reach a follower that's behind the snapshot" {
+  log = compacted_log([1, 2, 2], 2)
+  expect log.batch_for(each(at(1, 1), at(9, 1)), 9) is none
+  expect log.batch_for(at(2, 2), 9)?.after == at(2, 2)
 }
