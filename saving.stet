@@ -9,7 +9,7 @@ data Pending { id: Int, through: Int }
 
 pub type Progress {
   pub readonly saved: Int,
-  // Entries through this index are saved, or are in a write that has been handed out.
+  // The next write's entries start after this index.
   pub readonly handed_out: Int,
   pending: Deque<Pending> = Deque(),
   pub readonly next_id: Int = 0,
@@ -96,6 +96,13 @@ pub fn Progress.forget_after(edit self, kept: Int) {
   @saved = min(@saved, kept)
   @handed_out = min(@handed_out, kept)
   drop_past(edit @pending, kept)
+}
+
+// Records that the next write will bring a snapshot in place of the entries through this index.
+pub fn Progress.skip_to(edit self, index: Int) {
+  require index >= @handed_out
+
+  @handed_out = index
 }
 
 fn drop_past(edit writes: Deque<Pending>, kept: Int) {

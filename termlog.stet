@@ -32,17 +32,19 @@ pub data Batch<Command: Owned> {
   committed: Index = 0,
 }
 
-// What `accept` did. Unless it refused, the log now matches the sender's through the position.
+// What `accept` or `install` did. Unless it refused, the log now matches the sender's through the
+// position.
 pub type Outcome =
   | appended(Position)
   | truncated(Position)  // A conflicting tail was dropped, and the batch's entries took its place.
-  | ignored(Position)    // The log already had all of the batch.
+  | ignored(Position)    // The log already had all that was sent.
+  | installed(Position)  // A snapshot took the place of the whole log.
   | refused(Position)    // The log lacks the entry that the batch follows. This is the hint.
 
-// The last place where the log may match the sender's, which is where to send from next.
+// Where the sender should go on from, by passing it to `batch_for`.
 pub fn Outcome.position(self) -> Position {
   match self {
-    :appended(at) | :truncated(at) | :ignored(at) | :refused(at) => at
+    :appended(at) | :truncated(at) | :ignored(at) | :installed(at) | :refused(at) => at
   }
 }
 
@@ -189,9 +191,7 @@ pub fn TermLog.accept(edit self, take batch: Batch<Command>) -> Outcome fails Lo
   spec respects_committed = if follows {
     was.matches(sent, was.committed)
   } else {
-    sent.after.index > was.committed
-      and was.term_at(was.committed) is some(term)
-      and term <= sent.after.term
+    not was.committed_rules_out(sent.after)
   }
 
   claim succeeds == (can_follow(sent.after, sent.entries) and respects_committed)
@@ -296,6 +296,39 @@ pub fn TermLog.last_possible_match(self, other: Position) -> Position? {
   if other.index < start.index or other.term < start.term { return none }
   candidates = @entries.first_items(other.index - start.index)
   end_of(start, candidates[..candidates.partition_point(entry => entry.term <= other.term)])
+}
+
+// Takes a leader's snapshot. If the log already has the snapshot's last entry, this only commits
+// through there, so a delayed snapshot loses none of the entries that follow it.
+pub fn TermLog.install(edit self, take snapshot: Snapshot<State>) -> Outcome fails LogError {
+  spec was = old self
+  spec sent = old snapshot
+  spec is_held = was.holds(sent.last.index, sent.last.term)
+
+  claim fails == (not is_held and was.committed_rules_out(sent.last))
+  claim if fails { identical(self, was) } else { @committed == max(was.committed, sent.last.index) }
+  claim if succeeds and is_held {
+    result == :ignored(sent.last) and identical(self, TermLog { ..was, committed: @committed })
+  }
+
+  claim if succeeds and not is_held {
+    result == :installed(sent.last) and identical(@snapshot, sent) and @entries.is_empty()
+  }
+
+  end = snapshot.last
+  if @agrees_with(end) {
+    @committed = max(@committed, end.index)
+    return :ignored(end)
+  }
+
+  _ = @hint_for(end)  // This fails if the snapshot contradicts a committed entry.
+  @saving.forget_after(@committed)
+  @saving.skip_to(end.index)
+  @entries.clear()
+  @snapshot = snapshot
+  @is_snapshot_new = true
+  @committed = end.index
+  :installed(end)
 }
 
 // Builds a leader's next batch for a follower, from the position in that follower's latest Outcome,
@@ -489,6 +522,11 @@ pub spec fn TermLog.holds(self, index: Int, term: Int) -> Bool {
   if offset < 0 { return term <= @snapshot.last.term }
   if offset == 0 { return term == @snapshot.last.term }
   offset <= @entries.size and @entries[offset - 1].term == term
+}
+
+// For a position that this log lacks, whether a copy that has it must differ in a committed entry.
+pub spec fn TermLog.committed_rules_out(self, missing: Position) -> Bool {
+  missing.index <= @committed or (@term_at(@committed) is some(term) and missing.term < term)
 }
 
 // The log holds each of the batch's entries, as far as this index.

@@ -246,3 +246,50 @@ test "no batch can reach a follower that's behind the snapshot" {
   expect log.batch_for(each(at(1, 1), at(9, 1)), 9) is none
   expect log.batch_for(at(2, 2), 9)?.after == at(2, 2)
 }
+
+fn snapshot_at(index: Index, term: Term) -> Snapshot<Text> {
+  Snapshot { last: at(index, term), state: "sent state" }
+}
+
+test "a leader's snapshot replaces a log that lacks it, and is loaded once it's saved" {
+  var log = log_of([1, 1, 3, 3])
+  log.commit(at(1, 1))
+  log.mark_saved(write_of(edit log).id)
+  _ = log.append(3, "in flight")
+  replaced = write_of(edit log)
+
+  snapshot = snapshot_at(each(3, 9), 2)
+  expect log.install(snapshot) == :installed(snapshot.last)
+  expect log.last() == snapshot.last and log.committed == snapshot.last.index
+  expect not log.mark_saved(replaced.id) and log.saved() == 1
+  expect log.next_to_apply() is none
+
+  write = write_of(edit log)
+  expect write.after == snapshot.last.index and write.snapshot == snapshot
+  log.mark_saved(write.id)
+  expect log.next_to_apply() is some(:load(found)) and found == snapshot
+  log.mark_applied(snapshot.last.index)
+  expect log.next_to_apply() is none
+}
+
+test "a snapshot that matches the log only commits" {
+  var log = compacted_log([1, 1, 2, 2], 2)
+  expect log.install(snapshot_at(1, 1)) == :ignored(at(1, 1))
+  expect log.install(snapshot_at(3, 2)) == :ignored(at(3, 2))
+  expect terms_of(log) == [2, 2] and log.committed == 3
+}
+
+test "a snapshot that conflicts with a committed entry fails" {
+  var log = log_of([1, 2])
+  log.commit(at(2, 2))
+  expect log.install(snapshot_at(2, 3)) fails :conflicts_with_committed
+  expect log.install(snapshot_at(9, 1)) fails :conflicts_with_committed
+  expect terms_of(log) == [1, 2]
+}
+
+test "the last index can be used, and nothing can follow it" {
+  var log = TextLog.new("")
+  _ = log.install(snapshot_at(Int.max_value() - 1, 1))
+  expect log.append(1, "last") == at(Int.max_value(), 1)
+  expect log.append(1, "one more") fails :out_of_indexes
+}
