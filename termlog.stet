@@ -135,13 +135,37 @@ pub type TermLog<Command: Owned, State: Owned> {
 pub fn TermLog.new(take state: State) -> TermLog<Command, State> {
   claim result.last() == Position { index: 0, term: 0 }
 
-  TermLog {
-    snapshot: Snapshot { last: Position { index: 0, term: 0 }, state },
-    entries: [],
-    committed: 0,
-    applied: 0,
-    saving: saving.Progress(0),
+  starting_from(Snapshot { last: Position { index: 0, term: 0 }, state }, List<Entry<Command>>())
+}
+
+// Rebuilds a log from storage's snapshot and the entries that follow it. The application starts in
+// the snapshot's state, and the entries are uncommitted until a leader says otherwise.
+pub fn TermLog.restore(
+  take snapshot: Snapshot<State>,
+  take entries: List<Entry<Command>>,
+) -> TermLog<Command, State> fails LogError {
+  claim succeeds == can_follow(old snapshot.last, old entries)
+  claim if succeeds {
+    identical(result.snapshot, old snapshot)
+      and identical(result.entries, old entries)
+      and result.saved() == result.last().index
+      and result.committed == result.snapshot.last.index
+      and result.applied == result.committed
   }
+
+  check_run(snapshot.last, entries)
+  starting_from(snapshot, entries)
+}
+
+fn starting_from<Command: Owned, State: Owned>(
+  take snapshot: Snapshot<State>,
+  take entries: List<Entry<Command>>,
+) -> TermLog<Command, State> {
+  proved require can_follow(snapshot.last, entries)
+
+  start = snapshot.last.index
+  saved = end_of(snapshot.last, entries).index
+  TermLog { snapshot, entries, committed: start, applied: start, saving: saving.Progress(saved) }
 }
 
 // The position of the last entry, which may be the snapshot's.

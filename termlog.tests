@@ -293,3 +293,15 @@ test "the last index can be used, and nothing can follow it" {
   expect log.append(1, "last") == at(Int.max_value(), 1)
   expect log.append(1, "one more") fails :out_of_indexes
 }
+
+test "a restored log is saved, and replays its entries as they're committed again" {
+  var log = TextLog.restore(snapshot_at(5, 2), log_of([2, 3]).entries)
+  expect log.last() == at(7, 3) and log.saved() == 7 and log.committed == 5 and log.applied == 5
+  expect log.next_write() is none and log.next_to_apply() is none
+  log.commit(at(7, 3))
+  expect log.next_to_apply() is some(:run(entries)) and entries == log.entries
+}
+
+test "stored entries whose terms decrease aren't restored" {
+  expect TextLog.restore(snapshot_at(5, 2), log_of([1]).entries) fails :term_decreases
+}
