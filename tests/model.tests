@@ -1,0 +1,171 @@
+// Runs random calls, honest or not, on the log and on a plain model of it.
+import random { Rng }
+import termlog { Batch, Entry, LogError, Outcome, Position, Snapshot, TermLog, WriteId }
+
+// The model keeps every entry for good, at its own index, and searches them one by one.
+data Model {
+  entries: List<Entry<u64>> = [Entry { term: 0, command: 0 }],
+  compacted: Int = 0,
+  committed: Int = 0,
+  saved: Int = 0,
+  applied: Int = 0,
+}
+
+fn Model.end(self) -> Int { @entries.size - 1 }
+
+fn Model.agrees(self, index: Int, term: Int) -> Bool {
+  if index < @compacted { return term <= @entries[@compacted].term }
+  index <= @end() and @entries[index].term == term
+}
+
+fn Model.cut_after(edit self, index: Int) {
+  @entries.truncate(index + 1)
+  @saved = min(@saved, index)
+}
+
+fn Model.hint(self, missing: Position) -> Position {
+  for index in reverse @committed..min(missing.index, @end()) + 1 {
+    term = @entries[index].term
+    if missing.index > @committed and term <= missing.term { return Position { index, term } }
+  }
+
+  fail LogError.conflicts_with_committed
+}
+
+fn Model.accept(edit self, batch: Batch<u64>) -> Outcome {
+  terms = [batch.after.term] + batch.entries.map(entry => entry.term)
+  if not terms.is_sorted() { fail LogError.term_decreases }
+  if not @agrees(batch.after.index, batch.after.term) { return :refused(@hint(batch.after)) }
+
+  var at = batch.after, was_cut = false, has_grown = false
+  for entry in batch.entries {
+    at = Position { index: at.index + 1, term: entry.term }
+    if @agrees(at.index, at.term) { continue }
+    if at.index <= @committed { fail LogError.conflicts_with_committed }
+    if at.index <= @end() { was_cut = true }
+    @cut_after(at.index - 1)
+    @entries.push(entry)
+    has_grown = true
+  }
+
+  while @committed < batch.committed and @committed < at.index { @committed += 1 }
+  if was_cut { :truncated(at) } else if has_grown { :appended(at) } else { :ignored(at) }
+}
+
+// The filler stands for the entries that the snapshot brings.
+fn Model.install(edit self, last: Position, filler: u64) -> Outcome {
+  if @agrees(last.index, last.term) {
+    @committed = max(@committed, last.index)
+    return :ignored(last)
+  }
+
+  _ = @hint(last)
+  @cut_after(@committed)
+  @entries.grow_to(last.index + 1, Entry { term: last.term, command: filler })
+  @compacted = last.index
+  @committed = last.index
+  :installed(last)
+}
+
+// A write, with the whole log as it then was. No two commands are alike, so comparing shows whether
+// an entry has been replaced since.
+data Sent { id: WriteId, entries: List<Entry<u64>> }
+
+data Pair {
+  rng: Rng,
+  log: TermLog<u64, Int> = TermLog.new(0),
+  model: Model = Model {},
+  writes: List<Sent> = [],
+  finished_writes: Int = 0,
+}
+
+// Picks a position near the end, which the log more often has than not.
+fn Pair.pick_position(edit self) -> Position {
+  index = max(0, @model.end() + @rng.between(-6, 2))
+  term = @model.entries[min(index, @model.end())].term
+  Position { index, term: if @rng.chance(0.7) { term } else { max(0, term + @rng.between(-2, 2)) } }
+}
+
+fn Pair.pick_batch(edit self) -> Batch<u64> {
+  var batch = Batch<u64> { after: @pick_position(), entries: [] }
+  if @rng.chance(0.1) { batch.committed = @pick_position().index }
+  var term = batch.after.term
+  for index in batch.after.index + 1..=batch.after.index + @rng.below(7) {
+    term = match @model.entries.get(index) {
+      some(own) if own.term >= term and @rng.chance(0.8) => own.term
+      _ if @rng.chance(0.03) => max(0, term - 1)
+      _ => term + @rng.below(2)
+    }
+
+    batch.entries.push(Entry { term, command: @rng.next() })
+  }
+
+  batch
+}
+
+type Answer = returned(Outcome) | failed(LogError)
+
+fn answer_of(call: fn() -> Outcome fails LogError) -> Answer {
+  :returned(call() catch e { return :failed(e) })
+}
+
+type Call = accept | install | commit | write | notice | apply | compact
+
+fn Pair.make(edit self, call: Call) {
+  at = @pick_position()
+  match call {
+    :accept => {
+      batch = @pick_batch()
+      expect answer_of(() => @log.accept(batch)) == answer_of(() => @model.accept(batch))
+    }
+    :install => {
+      snapshot = Snapshot { last: at, state: 0 }
+      filler = @rng.next()
+      expect answer_of(() => @log.install(snapshot)) == answer_of(() => @model.install(at, filler))
+    }
+    :commit => {
+      @log.commit(at)
+      if @model.agrees(at.index, at.term) { @model.committed = max(@model.committed, at.index) }
+    }
+    :write => if @log.next_write() is some(write) {
+      @writes.push(Sent { id: write.id, entries: @model.entries })
+    }
+    :notice => if not @writes.is_empty() { @give_notice(max(0, @writes.size - 1 - @rng.below(4))) }
+    :apply => if at.index <= @model.committed and at.index <= @model.saved {
+      @log.mark_applied(at.index)
+      @model.applied = max(@model.applied, at.index)
+    } else {
+      expect @log.mark_applied(at.index) fails :not_ready
+    }
+    :compact => {
+      @log.compact(@model.applied, 0)
+      @model.compacted = max(@model.compacted, @model.applied)
+    }
+  }
+}
+
+fn Pair.give_notice(edit self, number: Int) {
+  sent = @writes[number]
+  is_news = number >= @finished_writes and @model.entries.starts_with(sent.entries)
+  expect @log.mark_saved(sent.id) == is_news
+  if is_news {
+    @model.saved = sent.entries.size - 1
+    @finished_writes = number + 1
+  }
+}
+
+test "the log agrees with a plain model" (seed: u32) {
+  var pair = Pair { rng: random.new(seed) }
+
+  // Each run favors different calls, so that some build up long tails or many writes.
+  weights = Call.all.map(call => if call == :accept { 1.0 } else { pair.rng.float() })
+  for _ in 0..200 {
+    pair.make(Call.all[pair.rng.weighted(weights) else panic("accept has a weight")])
+    Pair { log, model, .. } = pair
+    expect log.snapshot.last.index == model.compacted
+    expect log.snapshot.last.term == model.entries[model.compacted].term
+    expect log.entries == model.entries[model.compacted + 1..]
+    expect log.committed == model.committed
+    expect log.saved() == model.saved and log.applied == model.applied
+  }
+}
