@@ -210,3 +210,17 @@ test "replicas agree, lose nothing that's committed, and catch up in the end" (s
 
   expect cluster.replicas.all(replica => replica.state == goal)
 }
+
+// Random runs seldom get here, and `restore` couldn't tell that the old tail doesn't belong.
+test "a crash while a leader's snapshot is saved never joins it to the old tail" {
+  var replica = Replica {}
+  for command in [7, 8] { _ = replica.log.append(3, u64(command)) }
+  replica.storage.perform(replica.log.next_write() else panic("the entries are new"), 3)
+  _ = replica.log.install(Snapshot { last: Position { index: 1, term: 2 }, state: [1] })
+  replica.writes.push_back(replica.log.next_write() else panic("the snapshot is new"))
+
+  steps_done = each(0..=3)
+  replica.crash(steps_done)
+  expected: List<History> = [[7, 8], [7], [1], [1]]
+  expect history_of(replica.log) == expected[steps_done]
+}
