@@ -316,6 +316,7 @@ pub fn TermLog.last_possible_match(self, other: Position) -> Position? {
     if @has(own) and is_within(own, other) { result is some(found) and own.index <= found.index }
   }
 
+  if @has(other) { return other }  // A follower that's in step needs no search.
   start = @snapshot.last
   if other.index < start.index or other.term < start.term { return none }
   candidates = @entries.first_items(other.index - start.index)
