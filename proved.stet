@@ -1,6 +1,6 @@
 // Laws about several calls, each written as a function that makes them. This file is only here for
 // its proofs, and the package's users can't import it.
-import ./termlog { Position, TermLog }
+import ./termlog { Batch, Index, Position, Snapshot, Term, TermLog, WriteId }
 
 pub type TextLog = TermLog<Text, Text>
 
@@ -23,4 +23,47 @@ pub fn probe_again(leader: TextLog, edit follower: TextLog, probe: Position) -> 
 
   :refused(hint) = follower.accept(try leader.batch_for(probe, 0)) else return none
   leader.batch_for(hint, 0)?.after
+}
+
+pub type Call =
+  | append(Term, Text)
+  | accept(Batch<Text>)
+  | install(Snapshot<Text>)
+  | commit(Position)
+  | next_write
+  | mark_saved(WriteId)
+  | mark_applied(Index)
+  | compact(Index, Text)
+
+fn make(edit log: TextLog, call: Call) {
+  match call {
+    :append(term, command) => _ = log.append(term, command)
+    :accept(batch) => _ = log.accept(batch)
+    :install(snapshot) => _ = log.install(snapshot)
+    :commit(through) => log.commit(through)
+    :next_write => _ = log.next_write()
+    :mark_saved(id) => log.mark_saved(id)
+    :mark_applied(through) => log.mark_applied(through)
+    :compact(through, state) => log.compact(through, state)
+  }
+}
+
+// Whatever happens while a write is in flight, its notice only counts if the log still has what it
+// had when the write was handed out.
+pub fn give_late_notice(edit log: TextLog, meanwhile: [Call]) -> Bool {
+  spec end = (old log).last().index
+
+  claim if result { log.saved() == end and log.keeps(old log, end) }
+
+  write = log.next_write() else return false
+  for call in meanwhile {
+    invariant log.has_issued(write.id)
+    invariant every through: Int {
+      if log.awaits(write.id, through) { through == end and log.keeps(old log, end) }
+    }
+
+    make(edit log, call) catch _ { continue }
+  }
+
+  log.mark_saved(write.id)
 }

@@ -177,6 +177,9 @@ pub fn TermLog.last(self) -> Position {
 
 // Returns none if the index is past the end, or the snapshot stands for it.
 pub fn TermLog.get(self, index: Int) -> read Entry<Command>? {
+  claim (result is none) == not (0 < index - @snapshot.last.index <= @entries.size)
+  claim if result is some(entry) { identical(entry, @entries[index - @snapshot.last.index - 1]) }
+
   if index <= @snapshot.last.index { return none }
   @entries.get(index - @snapshot.last.index - 1)
 }
@@ -186,7 +189,11 @@ pub fn TermLog.term_at(self, index: Int) -> Term? {
   if index == @snapshot.last.index { @snapshot.last.term } else { @get(index)?.term }
 }
 
-pub fn TermLog.has(self, position: Position) -> Bool { @term_at(position.index) == position.term }
+pub fn TermLog.has(self, position: Position) -> Bool {
+  claim result == (position.index >= @snapshot.last.index and @holds(position.index, position.term))
+
+  @term_at(position.index) == position.term
+}
 
 // Adds a leader's own entry at the end.
 pub fn TermLog.append(edit self, term: Term, take command: Command) -> Position fails LogError {
@@ -194,15 +201,15 @@ pub fn TermLog.append(edit self, term: Term, take command: Command) -> Position 
 
   claim fails == (term < end.term or end.index == Int.max_value())
   claim if fails { identical(self, old self) }
+  claim identical(self, TermLog { ..old self, entries: @entries })
   claim if succeeds { result == @last() }
   claim if succeeds {
     identical(@entries, old @entries + [Entry { term, command: old command }])
   }
 
-  entry = Entry { term, command }
   if term < @last().term { fail :term_decreases }
   if @last().index == Int.max_value() { fail :out_of_indexes }
-  @entries.push(entry)
+  @entries.push(Entry { term, command })
   @last()
 }
 
