@@ -17,3 +17,13 @@
 5. A refusal's hint skips whole terms, and never skips an entry that both copies share.
 6. Nothing is applied until it's committed and saved, and nothing is compacted until it's applied.
 7. A call that's refused or fails changes nothing.
+
+## Other rules
+- A batch commits no further than its own last entry, whatever its sender has committed.
+- A batch may start inside the snapshot. Its entries there are taken to match, unless one has a term
+  above the snapshot's, or differs in term from the snapshot's last entry at that index.
+- A batch or a snapshot that conflicts with a committed entry fails, and gets no hint, since only a
+  deposed or faulty leader could send it.
+- A snapshot that's ignored because the log has its last entry still commits through there.
+- What's committed and applied isn't saved. After `restore`, both start at the snapshot.
+- A commit, an apply or a compaction that's already been overtaken is ignored.
