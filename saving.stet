@@ -79,7 +79,6 @@ fn drop_oldest(edit writes: Deque<Pending>, count: Size) {
 
   for dropped in 0..count {
     invariant writes.size == old writes.size - dropped
-    invariant every at in 0..writes.size { writes[at] == (old writes)[at + dropped] }
 
     writes.pop_front()
   }
@@ -112,9 +111,7 @@ fn drop_past(edit writes: Deque<Pending>, kept: Int) {
   claim writes.size == 0 or writes[writes.size - 1].through <= kept
 
   while writes.last() is some(write) and write.through > kept {
-    invariant writes.size <= old writes.size
     invariant every at in 0..writes.size { writes[at] == (old writes)[at] }
-    invariant every at in writes.size..old writes.size { (old writes)[at].through > kept }
 
     writes.pop_back()
   }

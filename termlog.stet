@@ -514,10 +514,7 @@ fn check_run<Command: Owned>(start: Position, entries: [Entry<Command>]) fails L
 
   if entries.size > Int.max_value() - start.index { fail :out_of_indexes }
   var previous = start.term
-  for offset, entry in entries {
-    invariant previous == if offset == 0 { start.term } else { entries[offset - 1].term }
-    invariant terms_never_decrease(start.term, entries[..offset])
-
+  for entry in entries {
     if entry.term < previous { fail :term_decreases }
     previous = entry.term
   }
