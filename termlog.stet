@@ -131,6 +131,11 @@ pub type TermLog<Command: Owned, State: Owned> {
     @saved() <= (old self).saved() and @keeps(old self, @saved())
   }
 
+  // Storage is owed each new snapshot, until a write takes it there.
+  claim every pub method except [next_write] {
+    @is_snapshot_new == (old @is_snapshot_new or not identical(@snapshot, old @snapshot))
+  }
+
 // Makes an empty log, for an application that starts in this state.
 pub fn TermLog.new(take state: State) -> TermLog<Command, State> {
   claim result.last() == Position { index: 0, term: 0 }

@@ -232,6 +232,18 @@ test "a snapshot replaces an applied prefix, and goes to storage once" {
   expect log.next_write() is none
 }
 
+test "a snapshot of less than what's applied goes to storage too" {
+  var log = log_of([1, 1, 1])
+  log.mark_saved(write_of(edit log).id)
+  log.commit(at(3, 1))
+  log.mark_applied(3)
+  expect log.compact(2, "own state")
+
+  write = write_of(edit log)
+  expect write.snapshot == Snapshot<Text> { last: at(2, 1), state: "own state" }
+  expect write.after == 3 and write.entries == []
+}
+
 test "a delayed batch may start inside the snapshot" {
   var log = compacted_log([1, 1, 2, 2], 3)
   expect log.accept(batch_of(at(0, 0), [1])) == :ignored(at(1, 1))
@@ -270,6 +282,17 @@ test "a leader's snapshot replaces a log that lacks it, and is loaded once it's 
   expect log.next_to_apply() is some(:load(found)) and found == snapshot
   log.mark_applied(snapshot.last.index)
   expect log.next_to_apply() is none
+}
+
+test "a leader's snapshot still goes to storage if the entries after it are replaced first" {
+  var log = TextLog.new("")
+  _ = log.install(snapshot_at(5, 1))
+  _ = log.accept(batch_of(at(5, 1), [1]))
+  expect log.accept(batch_of(at(5, 1), [2])) == :truncated(at(6, 2))
+
+  write = write_of(edit log)
+  expect write.after == 5 and write.snapshot == snapshot_at(5, 1) and write.entries == log.entries
+  expect log.mark_saved(write.id) and log.saved() == 6
 }
 
 test "a snapshot that matches the log only commits" {
