@@ -136,6 +136,10 @@ pub type TermLog<Command: Owned, State: Owned> {
     @is_snapshot_new == (old @is_snapshot_new or not identical(@snapshot, old @snapshot))
   }
 
+  // No entry is offered to the application again, or passed over without its word.
+  claim every pub method { @applied >= old @applied }
+  claim every pub method except [mark_applied] { @applied == old @applied }
+
 // Makes an empty log, for an application that starts in this state.
 pub fn TermLog.new(take state: State) -> TermLog<Command, State> {
   claim result.last() == Position { index: 0, term: 0 }

@@ -209,6 +209,16 @@ test "an entry is applied only once it's both committed and saved" {
   expect log.applied == 1 and log.next_to_apply() is none
 }
 
+test "replacing the tail doesn't offer an applied entry again" {
+  var log = log_of([1, 1, 1])
+  log.mark_saved(write_of(edit log).id)
+  log.commit(at(2, 1))
+  log.mark_applied(1)
+  expect log.accept(batch_of(at(2, 1), [2])) == :truncated(at(3, 2))
+  expect log.applied == 1
+  expect log.next_to_apply() is some(:run(entries)) and entries == log.entries[1..2]
+}
+
 // A saved log, whose snapshot stands for the entries through this index.
 fn compacted_log(terms: [Term], through: Index) -> TextLog {
   var log = log_of(terms)
