@@ -1,30 +1,8 @@
 // Three replicas use the log as README.md says to, while leaders change, messages are lost, delayed
 // and repeated, notices come late, and crashes tear writes. This tries the advice with the code.
 import random { Rng }
-import termlog { Batch, Entry, Outcome, Position, Snapshot, TermLog, Write, WriteId }
-
-// The application's state is just the list of commands that it has run.
-type History = List<u64>
-
-data Storage {
-  snapshot: Snapshot<History> = Snapshot { last: Position { index: 0, term: 0 }, state: [] },
-  entries: Map<Int, Entry<u64>> = Map(),
-}
-
-// Does the first few of a write's three steps.
-fn Storage.perform(edit self, write: Write<u64, History>, steps: Int) {
-  if steps >= 1 { @entries.retain((index, _) => index <= write.after) }
-  if steps >= 2 and write.snapshot is some(snapshot) { @snapshot = snapshot }
-  if steps >= 3 {
-    for offset, entry in write.entries { @entries[write.after + offset + 1] = entry }
-  }
-}
-
-fn Storage.load(self) -> TermLog<u64, History> {
-  var entries = List<Entry<u64>>()
-  while @entries.get(@snapshot.last.index + entries.size + 1) is some(entry) { entries.push(entry) }
-  TermLog.restore(@snapshot, entries)
-}
+import termlog { Batch, Outcome, Position, Snapshot, TermLog, Write, WriteId }
+import ./fake_storage { FakeStorage, History }
 
 fn history_of(log: TermLog<u64, History>) -> History {
   log.snapshot.state + log.entries.map(entry => entry.command)
@@ -38,7 +16,7 @@ data Replica {
   term: Int = 0,
   // This is empty unless the replica leads.
   peers: List<Peer> = [],
-  storage: Storage = Storage {},
+  storage: FakeStorage = FakeStorage {},
   writes: Deque<Write<u64, History>> = Deque(),
   notices: List<WriteId> = [],
 }
@@ -58,8 +36,13 @@ fn Replica.apply(edit self) {
   @log.mark_applied(@state.size)
 }
 
-fn Replica.crash(edit self, steps_done: Int) {
-  if @writes.first() is some(write) { @storage.perform(write, steps_done) }
+// Stops anywhere in the oldest write. Unless the replica then crashes, it retries from the start.
+fn Replica.tear_write(edit self, edit rng: Rng) {
+  write = @writes.first() else return
+  @storage.tear(write, rng.between(0, @storage.count_changes(write)))
+}
+
+fn Replica.crash(edit self) {
   self = Replica {
     log: @storage.load(),
     state: @storage.snapshot.state,
@@ -137,6 +120,7 @@ table Event    | weight: F64 {
   send         | 3.0
   deliver      | 8.0
   start_write  | 3.0
+  fail_write   | 1.0
   finish_write | 3.0
   notify       | 3.0
   apply        | 2.0
@@ -148,7 +132,10 @@ fn Cluster.step(edit self, event: Event) {
   other = (id + 1 + @rng.below(2)) % 3
   match event {
     :elect => @elect(id, other)
-    :crash => @replicas[id].crash(@rng.below(4))
+    :crash => {
+      @replicas[id].tear_write(edit @rng)
+      @replicas[id].crash()
+    }
     :propose => @propose(id)
     :send => @send(id, other)
     :deliver => if not @network.is_empty() {
@@ -159,8 +146,9 @@ fn Cluster.step(edit self, event: Event) {
     :start_write => if @replicas[id].log.next_write() is some(write) {
       @replicas[id].writes.push_back(write)
     }
+    :fail_write => @replicas[id].tear_write(edit @rng)
     :finish_write => if @replicas[id].writes.pop_front() is some(write) {
-      @replicas[id].storage.perform(write, 3)
+      @replicas[id].storage.perform(write)
       @replicas[id].notices.push(write.id)
     }
     :notify => if not @replicas[id].notices.is_empty() {
@@ -168,7 +156,12 @@ fn Cluster.step(edit self, event: Event) {
       @replicas[id].log.mark_saved(notice)
     }
     :apply => @replicas[id].apply()
-    :compact => @replicas[id].log.compact(@replicas[id].state.size, @replicas[id].state)
+    :compact => {
+      // A snapshot takes time to make, so more may have been applied since.
+      state = @replicas[id].state
+      through = max(0, state.size - @rng.below(3))
+      @replicas[id].log.compact(through, state[..through])
+    }
   }
 }
 
@@ -189,6 +182,7 @@ fn Cluster.expect_no_harm(edit self) {
 test "replicas agree, lose nothing that's committed, and catch up in the end" (seed: u32) {
   set_time_limit(120s)
   var cluster = Cluster { rng: random.new(seed) }
+  for edit replica in cluster.replicas { replica.storage.is_tidy = cluster.rng.chance(0.5) }
   weights = Event.all.map(event => event.weight * (0.2 + cluster.rng.float()))
   for _ in 0..1000 {
     cluster.step(Event.all[cluster.rng.weighted(weights) else panic("the weights are positive")])
@@ -214,13 +208,16 @@ test "replicas agree, lose nothing that's committed, and catch up in the end" (s
 // Random runs seldom get here, and `restore` couldn't tell that the old tail doesn't belong.
 test "a crash while a leader's snapshot is saved never joins it to the old tail" {
   var replica = Replica {}
-  for command in [7, 8] { _ = replica.log.append(3, u64(command)) }
-  replica.storage.perform(replica.log.next_write() else panic("the entries are new"), 3)
+  for command in [7, 8, 9] { _ = replica.log.append(3, u64(command)) }
+  replica.storage.perform(replica.log.next_write() else panic("the entries are new"))
   _ = replica.log.install(Snapshot { last: Position { index: 1, term: 2 }, state: [1] })
-  replica.writes.push_back(replica.log.next_write() else panic("the snapshot is new"))
+  for command in [2, 3] { _ = replica.log.append(4, u64(command)) }
+  write = replica.log.next_write() else panic("the snapshot is new")
 
-  steps_done = each(0..=3)
-  replica.crash(steps_done)
-  expected: List<History> = [[7, 8], [7], [1], [1]]
-  expect history_of(replica.log) == expected[steps_done]
+  changes_made = each(0..=6)
+  replica.storage.tear(write, changes_made)
+  replica.crash()
+  expected: List<History> = [[7, 8, 9], [7, 8], [7], [1], [1], [1, 2], [1, 2, 3]]
+  expect history_of(replica.log) == expected[changes_made]
+  expect replica.storage.entries.has(1) == (changes_made < 4)
 }
