@@ -1,17 +1,29 @@
 // Runs random calls, honest or not, on the log and on a plain model of it.
 import random { Rng }
 import termlog { Batch, Entry, LogError, Outcome, Position, Snapshot, TermLog, WriteId }
+import ./fake_storage { FakeStorage, History }
 
 // The model keeps every entry for good, at its own index, and searches them one by one.
 data Model {
   entries: List<Entry<u64>> = [Entry { term: 0, command: 0 }],
   compacted: Int = 0,
+  compacted_state: History = [],
   committed: Int = 0,
   saved: Int = 0,
   applied: Int = 0,
 }
 
 fn Model.end(self) -> Int { @entries.size - 1 }
+
+fn Model.snapshot(self) -> Snapshot<History> {
+  last = Position { index: @compacted, term: @entries[@compacted].term }
+  Snapshot { last, state: @compacted_state }
+}
+
+fn Model.expect_held_by(self, log: TermLog<u64, History>) {
+  expect log.snapshot == @snapshot()
+  expect log.entries == @entries[@compacted + 1..]
+}
 
 fn Model.agrees(self, index: Int, term: Int) -> Bool {
   if index < @compacted { return term <= @entries[@compacted].term }
@@ -52,7 +64,7 @@ fn Model.accept(edit self, batch: Batch<u64>) -> Outcome {
   if was_cut { :truncated(at) } else if has_grown { :appended(at) } else { :ignored(at) }
 }
 
-// The filler stands for the entries that the snapshot brings.
+// The filler stands for the entries that the snapshot brings, and for its state.
 fn Model.install(edit self, last: Position, filler: u64) -> Outcome {
   if @agrees(last.index, last.term) {
     @committed = max(@committed, last.index)
@@ -63,6 +75,7 @@ fn Model.install(edit self, last: Position, filler: u64) -> Outcome {
   @cut_after(@committed)
   @entries.grow_to(last.index + 1, Entry { term: last.term, command: filler })
   @compacted = last.index
+  @compacted_state = [filler]
   @committed = last.index
   :installed(last)
 }
@@ -73,8 +86,9 @@ data Sent { id: WriteId, entries: List<Entry<u64>> }
 
 data Pair {
   rng: Rng,
-  log: TermLog<u64, Int> = TermLog.new(0),
+  log: TermLog<u64, History> = TermLog.new([]),
   model: Model = Model {},
+  storage: FakeStorage = FakeStorage {},
   writes: List<Sent> = [],
   finished_writes: Int = 0,
 }
@@ -109,26 +123,38 @@ fn answer_of(call: fn() -> Outcome fails LogError) -> Answer {
   :returned(call() catch e { return :failed(e) })
 }
 
-type Call = accept | install | commit | write | notice | apply | compact
+type Call = append | accept | install | commit | write | notice | apply | compact
 
 fn Pair.make(edit self, call: Call) {
   at = @pick_position()
   match call {
+    :append => if at.term >= @model.entries[@model.end()].term {
+      command = @rng.next()
+      @model.entries.push(Entry { term: at.term, command })
+      expect @log.append(at.term, command) == Position { index: @model.end(), term: at.term }
+    } else {
+      expect @log.append(at.term, 0) fails :term_decreases
+    }
     :accept => {
       batch = @pick_batch()
       expect answer_of(() => @log.accept(batch)) == answer_of(() => @model.accept(batch))
     }
     :install => {
-      snapshot = Snapshot { last: at, state: 0 }
       filler = @rng.next()
+      snapshot = Snapshot<History> { last: at, state: [filler] }
       expect answer_of(() => @log.install(snapshot)) == answer_of(() => @model.install(at, filler))
     }
     :commit => {
       @log.commit(at)
       if @model.agrees(at.index, at.term) { @model.committed = max(@model.committed, at.index) }
     }
-    :write => if @log.next_write() is some(write) {
-      @writes.push(Sent { id: write.id, entries: @model.entries })
+    :write => {
+      if @log.next_write() is some(write) {
+        @writes.push(Sent { id: write.id, entries: @model.entries })
+        @storage.perform(write)
+      }
+
+      @model.expect_held_by(@storage.load())
     }
     :notice => if not @writes.is_empty() { @give_notice(max(0, @writes.size - 1 - @rng.below(4))) }
     :apply => if at.index <= @model.committed and at.index <= @model.saved {
@@ -137,10 +163,20 @@ fn Pair.make(edit self, call: Call) {
     } else {
       expect @log.mark_applied(at.index) fails :not_ready
     }
-    :compact => {
-      @log.compact(@model.applied, 0)
-      @model.compacted = max(@model.compacted, @model.applied)
-    }
+    :compact => @compact(max(0, @model.applied + @rng.between(-2, 1)))
+  }
+}
+
+fn Pair.compact(edit self, through: Int) {
+  state: History = [@rng.next()]
+  if through <= @model.compacted {
+    expect not @log.compact(through, state)
+  } else if through <= @model.applied {
+    expect @log.compact(through, state)
+    @model.compacted = through
+    @model.compacted_state = state
+  } else {
+    expect @log.compact(through, state) fails :not_applied
   }
 }
 
@@ -162,9 +198,7 @@ test "the log agrees with a plain model" (seed: u32) {
   for _ in 0..200 {
     pair.make(Call.all[pair.rng.weighted(weights) else panic("accept has a weight")])
     Pair { log, model, .. } = pair
-    expect log.snapshot.last.index == model.compacted
-    expect log.snapshot.last.term == model.entries[model.compacted].term
-    expect log.entries == model.entries[model.compacted + 1..]
+    model.expect_held_by(log)
     expect log.committed == model.committed
     expect log.saved() == model.saved and log.applied == model.applied
   }
