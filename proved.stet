@@ -1,6 +1,8 @@
 // Laws about several calls, each written as a function that makes them. This file is only here for
 // its proofs, and the package's users can't import it.
-import ./termlog { Batch, Index, Position, Snapshot, Term, TermLog, WriteId }
+import ./termlog { Batch, Index, Position, Snapshot, Term, TermLog, Write, WriteId }
+
+part laws/writes
 
 pub type TextLog = TermLog<Text, Text>
 

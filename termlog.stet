@@ -136,13 +136,20 @@ pub type TermLog<Command: Owned, State: Owned> {
     @is_snapshot_new == (old @is_snapshot_new or not identical(@snapshot, old @snapshot))
   }
 
-  // No entry is offered to the application again, or passed over without its word.
+  // It's also owed each entry that's new or has been replaced.
+  claim every pub method except [next_write] {
+    @saving.handed_out <= max(old @saving.handed_out, @snapshot.last.index)
+      and @shares_entries(old self, @saving.handed_out)
+  }
+
+  // An applied entry is never offered again, and only the application says how far it has got.
   claim every pub method { @applied >= old @applied }
   claim every pub method except [mark_applied] { @applied == old @applied }
 
 // Makes an empty log, for an application that starts in this state.
 pub fn TermLog.new(take state: State) -> TermLog<Command, State> {
   claim result.last() == Position { index: 0, term: 0 }
+  claim identical(result.snapshot.state, old state) and result.owes_nothing()
 
   starting_from(Snapshot { last: Position { index: 0, term: 0 }, state }, List<Entry<Command>>())
 }
@@ -158,6 +165,7 @@ pub fn TermLog.restore(
     identical(result.snapshot, old snapshot)
       and identical(result.entries, old entries)
       and result.saved() == result.last().index
+      and result.owes_nothing()
       and result.committed == result.snapshot.last.index
       and result.applied == result.committed
   }
@@ -580,7 +588,23 @@ pub spec fn TermLog.keeps(self, before: TermLog<Command, State>, through: Int) -
   start = @snapshot.last.index
   before.snapshot.last.index <= start
     and (start > through or before.has(@snapshot.last))
-    and every index in start + 1..=through { identical(@get(index), before.get(index)) }
+    and @shares_entries(before, through)
+}
+
+// From this log's snapshot through this index, the other log has the very same entries.
+pub spec fn TermLog.shares_entries(self, other: TermLog<Command, State>, through: Int) -> Bool {
+  every index in @snapshot.last.index + 1..=through { identical(@get(index), other.get(index)) }
+}
+
+// Whatever differs from this earlier version of the log will go into the next write.
+pub spec fn TermLog.owes_changes_since(self, written: TermLog<Command, State>) -> Bool {
+  (@is_snapshot_new or identical(@snapshot, written.snapshot))
+    and @shares_entries(written, @saving.handed_out)
+}
+
+// All of the log has been handed to storage.
+pub spec fn TermLog.owes_nothing(self) -> Bool {
+  @saving.handed_out == @snapshot.last.index + @entries.size and not @is_snapshot_new
 }
 
 pub spec fn TermLog.has_issued(self, id: WriteId) -> Bool { id.number < @saving.next_id }

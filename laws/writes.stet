@@ -1,0 +1,82 @@
+// What a log's writes add up to, over any run of calls.
+part of proved
+
+pub type TextWrite = Write<Text, Text>
+
+// A log, with every write that it has handed out since it was started.
+pub type Run {
+  log: TextLog,
+  writes: List<TextWrite> = [],
+  // The log at the start, and then at each write. So the first n writes should store `versions[n]`.
+  versions: List<TextLog>,
+  // How many of the writes the notices so far have spoken for.
+  noticed: Size = 0,
+}
+  claim @versions.size == @writes.size + 1 and @noticed <= @writes.size
+  claim every n in 0..@writes.size { turns_into(@versions[n], @writes[n], @versions[n + 1]) }
+  claim @log.owes_changes_since(@versions[@writes.size])
+
+  // No write that may still be in flight disturbs what's saved, or what an earlier one's notice
+  // would make saved.
+  claim stays_stored(@log, @log.saved(), @writes, @versions, @noticed)
+  claim every n in 0..@writes.size { @log.has_issued(@writes[n].id) }
+  claim every n in 0..@writes.size {
+    every through: Int {
+      if @log.awaits(@writes[n].id, through) {
+        stays_stored(@log, through, @writes, @versions, n + 1)
+      }
+    }
+  }
+
+pub fn Run.new(take log: TextLog) -> Run {
+  proved require log.owes_nothing()
+
+  Run { versions: [log], log }
+}
+
+// Makes any of the calls that don't deal with storage.
+pub fn Run.make(edit self, call: Call) {
+  require call is not :next_write | :mark_saved(_)
+
+  make(edit @log, call) catch _ {}
+}
+
+pub fn Run.start_write(edit self) {
+  write = @log.next_write() else return
+  @writes.push(write)
+  @versions.push(@log)
+}
+
+pub fn Run.give_notice(edit self, number: Size) {
+  require number < @writes.size
+
+  @log.mark_saved(@writes[number].id)
+  @noticed = max(@noticed, number + 1)
+}
+
+// Doing this write on storage that holds `before` leaves it holding `after`.
+spec fn turns_into(before: TextLog, write: TextWrite, after: TextLog) -> Bool {
+  start = after.snapshot.last.index
+  identical(after.snapshot, write.snapshot else before.snapshot)
+    and start <= write.after
+    and write.after + write.entries.size == start + after.entries.size
+    and after.shares_entries(before, write.after)
+    and every offset, entry in write.entries {
+      identical(after.entries[write.after - start + offset], entry)
+    }
+}
+
+// Storage has the log through this index after the first few writes, and all during the others.
+spec fn stays_stored(
+  log: TextLog,
+  through: Int,
+  writes: [TextWrite],
+  versions: [TextLog],
+  done: Int,
+) -> Bool {
+  require done >= 0
+
+  (every n in done..writes.size { through <= writes[n].after }) and every n in done..versions.size {
+    through <= versions[n].last().index and log.keeps(versions[n], through)
+  }
+}
