@@ -57,6 +57,7 @@ pub WriteId is Equal
 // 1. Delete the stored entries whose index is above `after`, from the last one back.
 // 2. Store the snapshot, if there is one. The entries that it stands for may then be deleted.
 // 3. Store the entries, the first of them at index `after + 1`.
+// A crash may stop it anywhere, but mustn't leave half of an entry or of the snapshot.
 pub data Write<Command: Owned, State: Owned> {
   id: WriteId,
   after: Index,
@@ -154,8 +155,9 @@ pub fn TermLog.new(take state: State) -> TermLog<Command, State> {
   starting_from(Snapshot { last: Position { index: 0, term: 0 }, state }, List<Entry<Command>>())
 }
 
-// Rebuilds a log from storage's snapshot and the entries that follow it. The application starts in
-// the snapshot's state, and the entries are uncommitted until a leader says otherwise.
+// Rebuilds a log from storage's snapshot and the entries that follow it, up to the first missing
+// index. The application starts in the snapshot's state, and the entries are uncommitted until a
+// leader says otherwise.
 pub fn TermLog.restore(
   take snapshot: Snapshot<State>,
   take entries: List<Entry<Command>>,
@@ -598,8 +600,10 @@ pub spec fn TermLog.shares_entries(self, other: TermLog<Command, State>, through
 
 // Whatever differs from this earlier version of the log will go into the next write.
 pub spec fn TermLog.owes_changes_since(self, written: TermLog<Command, State>) -> Bool {
-  (@is_snapshot_new or identical(@snapshot, written.snapshot))
+  written.snapshot.last.index <= @snapshot.last.index
+    and (@is_snapshot_new or identical(@snapshot, written.snapshot))
     and @shares_entries(written, @saving.handed_out)
+    and (not @owes_nothing() or @entries.size == written.entries.size)
 }
 
 // All of the log has been handed to storage.

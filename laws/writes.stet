@@ -58,7 +58,7 @@ pub fn Run.give_notice(edit self, number: Size) {
 spec fn turns_into(before: TextLog, write: TextWrite, after: TextLog) -> Bool {
   start = after.snapshot.last.index
   identical(after.snapshot, write.snapshot else before.snapshot)
-    and start <= write.after
+    and before.snapshot.last.index <= start <= write.after
     and write.after + write.entries.size == start + after.entries.size
     and after.shares_entries(before, write.after)
     and every offset, entry in write.entries {

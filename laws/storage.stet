@@ -1,0 +1,137 @@
+// Storage that follows a log's writes holds all that `saved()` says, wherever a crash stops it.
+//
+// Each method is one thing that can happen next, and its `require` is all that the proof asks of
+// real storage. The type's claims hold after each, and so after any number of them in any order.
+part of proved
+
+pub type Replica {
+  run: Run,
+  snapshot: Snapshot<Text>,
+  entries: Map<Int, Entry<Text>> = Map(),
+  // How many of the run's writes are durable. Storage is working on the next.
+  finished: Size = 0,
+  is_past_snapshot: Bool = false,
+}
+  claim @run.noticed <= @finished <= @version() <= @run.writes.size
+  claim is_part_of(@snapshot, @entries, @run.versions[@version()])
+  claim every index in @snapshot.last.index + 1..=@run.versions[@version()].last().index {
+    @entries.has(index) or (@finished < @run.writes.size and index > @run.writes[@finished].after)
+  }
+
+  // Storage keeps an entry that counts as saved, until its own snapshot stands for that entry.
+  claim every pub method {
+    @snapshot.last.index >= old @snapshot.last.index
+      and every index in @snapshot.last.index + 1..=(old @run.log).saved() {
+        identical(@entries.get(index), (old @entries).get(index))
+      }
+  }
+
+pub fn Replica.new(state: Text) -> Replica {
+  log = TextLog.new(state)
+  Replica { snapshot: log.snapshot, run: Run.new(log) }
+}
+
+pub fn Replica.make(edit self, call: Call) { @run.make(call) }
+
+pub fn Replica.start_write(edit self) { @run.start_write() }
+
+// A notice may come late, twice or out of order, but not before its write is durable.
+pub fn Replica.give_notice(edit self, number: Size) {
+  require number < @finished
+
+  @run.give_notice(number)
+}
+
+// Step 1 of a write, for one entry. A retry may come back to this from any later step.
+pub fn Replica.delete_tail_entry(edit self, index: Int) {
+  require @finished < @run.writes.size and index > @run.writes[@finished].after
+
+  @entries.swap_remove(index)
+}
+
+// Step 2, which can't be torn. It's passed even by a write that has no snapshot.
+pub fn Replica.store_snapshot(edit self) {
+  require @finished < @run.writes.size
+  require every index, _ in @entries { index <= @run.writes[@finished].after }
+
+  if @run.writes[@finished].snapshot is some(snapshot) { @snapshot = snapshot }
+  @is_past_snapshot = true
+}
+
+pub fn Replica.delete_compacted_entry(edit self, index: Int) {
+  require index <= @snapshot.last.index
+
+  @entries.swap_remove(index)
+}
+
+// Step 3, for one entry.
+pub fn Replica.store_entry(edit self, offset: Size) {
+  require @is_past_snapshot and offset < @run.writes[@finished].entries.size
+
+  write = @run.writes[@finished]
+  @entries[write.after + offset + 1] = write.entries[offset]
+}
+
+pub fn Replica.finish_write(edit self) {
+  require @is_past_snapshot
+  require has_entries_of(@entries, @run.writes[@finished])
+
+  @finished += 1
+  @is_past_snapshot = false
+}
+
+fn has_entries_of(stored: Map<Int, Entry<Text>>, write: TextWrite) -> Bool {
+  every index in write.after + 1..=write.after + write.entries.size { stored.has(index) }
+}
+
+// Loses the log and the writes in flight, and starts again from what storage holds.
+pub fn Replica.crash(edit self) {
+  spec lost = old @run.log
+  spec saved = lost.saved()
+
+  claim succeeds
+
+  // Nothing that was saved is lost.
+  claim @run.log.last().index >= saved and lost.keeps(@run.log, saved)
+
+  // Nothing is made up, as it would be by joining one leader's entries to another's.
+  claim any earlier in old @run.versions { is_start_of(@run.log, earlier) }
+
+  // With every write handed out and done, nothing at all is lost.
+  claim if lost.owes_nothing() and old @finished == old @run.writes.size {
+    is_start_of(@run.log, lost) and @run.log.last() == lost.last()
+  }
+
+  log = TextLog.restore(@snapshot, read_to_gap(@entries, @snapshot.last.index))
+  self = Replica { run: Run.new(log), snapshot: @snapshot, entries: @entries }
+}
+
+fn read_to_gap(stored: Map<Int, Entry<Text>>, after: Index) -> List<Entry<Text>> {
+  claim every offset, entry in result { identical(stored.get(after + offset + 1), some(entry)) }
+  claim not stored.has(after + result.size + 1)
+
+  var entries = List<Entry<Text>>()
+  while (after + entries.size).checked_add(1) is some(index) and stored.get(index) is some(entry) {
+    entries.push(entry)
+  }
+
+  entries
+}
+
+// Which of the run's versions storage holds, or holds a part of.
+spec fn Replica.version(self) -> Int {
+  if @is_past_snapshot { @finished + 1 } else { @finished }
+}
+
+// Storage has this log's snapshot, and nothing that the log lacks can be read after it.
+spec fn is_part_of(snapshot: Snapshot<Text>, entries: Map<Int, Entry<Text>>, log: TextLog) -> Bool {
+  identical(snapshot, log.snapshot)
+    and not entries.has(log.last().index + 1)
+    and every index in snapshot.last.index + 1..=log.last().index {
+      not entries.has(index) or identical(entries.get(index), log.get(index))
+    }
+}
+
+spec fn is_start_of(log: TextLog, whole: TextLog) -> Bool {
+  identical(log.snapshot, whole.snapshot) and log.shares_entries(whole, log.last().index)
+}
