@@ -132,6 +132,11 @@ pub type TermLog<Command: Owned, State: Owned> {
     @saved() <= (old self).saved() and @keeps(old self, @saved())
   }
 
+  // Only a leader's batch or snapshot takes back what's saved, or voids a write's notice.
+  claim every pub method except [accept, install, mark_saved] {
+    @keeps_saving(old self, (old self).last().index)
+  }
+
   // Storage is owed each new snapshot, until a write takes it there.
   claim every pub method except [next_write] {
     @is_snapshot_new == (old @is_snapshot_new or not identical(@snapshot, old @snapshot))
@@ -283,6 +288,11 @@ pub fn TermLog.accept(edit self, take batch: Batch<Command>) -> Outcome fails Lo
       or identical(@entries.get(index - @snapshot.last.index - 1), some(entry))
   }
 
+  // Whatever comes before the first conflict stays saved, or on its way to being saved.
+  claim every through: Int {
+    if was.matches(sent, through) { @keeps_saving(was, through) }
+  }
+
   check_run(batch.after, batch.entries)
   if not @agrees_with(batch.after) { return :refused(@hint_for(batch.after)) }
 
@@ -365,6 +375,15 @@ pub fn TermLog.install(edit self, take snapshot: Snapshot<State>) -> Outcome fai
   claim if succeeds and not is_held {
     result == :installed(sent.last) and identical(@snapshot, sent) and @entries.is_empty()
   }
+
+  // Of the entries that were here, only the committed ones are known to be the leader's too.
+  claim if succeeds and not is_held {
+    @saved() <= was.committed and every id: WriteId, through: Int {
+      if @awaits(id, through) { through <= was.committed }
+    }
+  }
+
+  claim @keeps_saving(was, was.committed)
 
   end = snapshot.last
   if @agrees_with(end) {
@@ -460,6 +479,11 @@ pub fn TermLog.mark_saved(edit self, id: WriteId) -> ignorable Bool {
     if (old self).awaits(id, through) { result and @saved() == through }
   }
 
+  claim every later: WriteId, through: Int {
+    if later.number > id.number and (old self).awaits(later, through) { @awaits(later, through) }
+  }
+
+  claim @saved() >= (old self).saved()
   claim identical(self, TermLog { ..old self, saving: @saving })
 
   @saving.finish_write(id.number)
@@ -616,4 +640,11 @@ pub spec fn TermLog.has_issued(self, id: WriteId) -> Bool { id.number < @saving.
 // Whether a notice of this write would be taken to mean that the log is saved through this index.
 pub spec fn TermLog.awaits(self, id: WriteId, through: Int) -> Bool {
   @saving.awaits(id.number, through)
+}
+
+// Through this index, what was saved still is, and each notice that was awaited still is.
+pub spec fn TermLog.keeps_saving(self, before: TermLog<Command, State>, through: Int) -> Bool {
+  @saved() >= min(before.saved(), through) and every id: WriteId, end: Int {
+    if end <= through and before.awaits(id, end) { @awaits(id, end) }
+  }
 }

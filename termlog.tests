@@ -305,6 +305,17 @@ test "a leader's snapshot still goes to storage if the entries after it are repl
   expect log.mark_saved(write.id) and log.saved() == 6
 }
 
+test "a leader's snapshot spares the notice of a write whose entries are all committed" {
+  var log = log_of([1])
+  kept = write_of(edit log)
+  _ = log.append(1, "uncommitted")
+  replaced = write_of(edit log)
+  log.commit(at(1, 1))
+  _ = log.install(snapshot_at(5, 2))
+  expect not log.mark_saved(replaced.id) and log.saved() == 0
+  expect log.mark_saved(kept.id) and log.saved() == 1
+}
+
 test "a snapshot that matches the log only commits" {
   var log = compacted_log([1, 1, 2, 2], 2)
   expect log.install(snapshot_at(1, 1)) == :ignored(at(1, 1))

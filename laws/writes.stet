@@ -28,8 +28,14 @@ pub type Run {
     }
   }
 
+  // Saving never stalls. With nothing left to write, the latest write's notice saves the whole log.
+  claim if @log.owes_nothing() and @log.saved() < @log.last().index {
+    @noticed < @writes.size and @log.awaits(@writes[@writes.size - 1].id, @log.last().index)
+  }
+
+// Takes a log as `new` or `restore` returns it.
 pub fn Run.new(take log: TextLog) -> Run {
-  proved require log.owes_nothing()
+  proved require log.owes_nothing() and log.saved() == log.last().index
 
   Run { versions: [log], log }
 }
