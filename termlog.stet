@@ -210,6 +210,9 @@ pub fn TermLog.get(self, index: Int) -> read Entry<Command>? {
 
 // Unlike `get`, this also knows the snapshot's last entry.
 pub fn TermLog.term_at(self, index: Int) -> Term? {
+  claim (result is none) == not (0 <= index - @snapshot.last.index <= @entries.size)
+  claim if result is some(term) { @holds(index, term) }
+
   if index == @snapshot.last.index { @snapshot.last.term } else { @get(index)?.term }
 }
 
@@ -224,6 +227,10 @@ pub fn TermLog.append(edit self, term: Term, take command: Command) -> Position 
   spec end = (old self).last()
 
   claim fails == (term < end.term or end.index == Int.max_value())
+  claim if fails {
+    if term < end.term { fails :term_decreases } else { fails :out_of_indexes }
+  }
+
   claim if fails { identical(self, old self) }
   claim identical(self, TermLog { ..old self, entries: @entries })
   claim if succeeds { result == @last() }
@@ -250,6 +257,7 @@ pub fn TermLog.accept(edit self, take batch: Batch<Command>) -> Outcome fails Lo
   }
 
   claim succeeds == (can_follow(sent.after, sent.entries) and respects_committed)
+  claim (fails :conflicts_with_committed) == (fails and can_follow(sent.after, sent.entries))
   claim if fails or not follows { identical(self, was) }
   claim identical(@snapshot, was.snapshot)
   claim if succeeds and not follows {
@@ -367,6 +375,7 @@ pub fn TermLog.install(edit self, take snapshot: Snapshot<State>) -> Outcome fai
   spec is_held = was.holds(sent.last.index, sent.last.term)
 
   claim fails == (not is_held and was.committed_rules_out(sent.last))
+  claim if fails { fails :conflicts_with_committed }
   claim if fails { identical(self, was) } else { @committed == max(was.committed, sent.last.index) }
   claim if succeeds and is_held {
     result == :ignored(sent.last) and identical(self, TermLog { ..was, committed: @committed })
@@ -511,6 +520,7 @@ pub fn TermLog.next_to_apply(self) -> Work<Command, State>? {
 // Records that the application has got this far. An index that it had already passed is ignored.
 pub fn TermLog.mark_applied(edit self, through: Index) fails LogError {
   claim fails == (through > @committed or through > @saved())
+  claim if fails { fails :not_ready }
   claim @applied == if succeeds { max(old @applied, through) } else { old @applied }
   claim identical(self, TermLog { ..old self, applied: @applied })
 
@@ -533,6 +543,7 @@ pub fn TermLog.compact(edit self, through: Index, take state: State) -> ignorabl
   spec is_newer = through > old @snapshot.last.index
 
   claim fails == (is_newer and through > @applied)
+  claim if fails { fails :not_applied }
   claim if fails or not is_newer { identical(self, old self) }
   claim if succeeds { result == is_newer }
   claim if succeeds and is_newer {
@@ -554,6 +565,13 @@ pub fn TermLog.compact(edit self, through: Index, take state: State) -> ignorabl
 // Fails unless these entries can follow `start` in a log.
 fn check_run<Command: Owned>(start: Position, entries: [Entry<Command>]) fails LogError {
   claim succeeds == can_follow(start, entries)
+  claim if fails {
+    if start.index + entries.size > Int.max_value() {
+      fails :out_of_indexes
+    } else {
+      fails :term_decreases
+    }
+  }
 
   if entries.size > Int.max_value() - start.index { fail :out_of_indexes }
   var previous = start.term
@@ -566,6 +584,9 @@ fn check_run<Command: Owned>(start: Position, entries: [Entry<Command>]) fails L
 // The position that's reached when these entries follow `start`.
 fn end_of<Command: Owned>(start: Position, entries: [Entry<Command>]) -> Position {
   require entries.size <= Int.max_value() - start.index
+
+  claim result.index - start.index == entries.size
+  claim result.term == if entries.is_empty() { start.term } else { entries[entries.size - 1].term }
 
   Position { index: start.index + entries.size, term: entries.last()?.term else start.term }
 }
