@@ -168,6 +168,8 @@ pub fn TermLog.restore(
   take entries: List<Entry<Command>>,
 ) -> TermLog<Command, State> fails LogError {
   claim succeeds == can_follow(old snapshot.last, old entries)
+  claim (fails :out_of_indexes) == (old snapshot.last.index + old entries.size > Int.max_value())
+  claim if fails { fails :out_of_indexes | :term_decreases }
   claim if succeeds {
     identical(result.snapshot, old snapshot)
       and identical(result.entries, old entries)
@@ -257,7 +259,12 @@ pub fn TermLog.accept(edit self, take batch: Batch<Command>) -> Outcome fails Lo
   }
 
   claim succeeds == (can_follow(sent.after, sent.entries) and respects_committed)
+  claim (fails :out_of_indexes) == (sent_end > Int.max_value())
   claim (fails :conflicts_with_committed) == (fails and can_follow(sent.after, sent.entries))
+  claim if fails {
+    fails :out_of_indexes | :term_decreases | :conflicts_with_committed
+  }
+
   claim if fails or not follows { identical(self, was) }
   claim identical(@snapshot, was.snapshot)
   claim if succeeds and not follows {
@@ -265,7 +272,7 @@ pub fn TermLog.accept(edit self, take batch: Batch<Command>) -> Outcome fails Lo
   }
 
   claim if succeeds and follows {
-    result.position().index == sent_end
+    result.position() == end_of(sent.after, sent.entries)
       and @holds(sent_end, result.position().term)
       and @matches(sent, sent_end)
       and @committed == max(was.committed, min(sent.committed, sent_end))
@@ -492,6 +499,7 @@ pub fn TermLog.mark_saved(edit self, id: WriteId) -> ignorable Bool {
     if later.number > id.number and (old self).awaits(later, through) { @awaits(later, through) }
   }
 
+  claim every through: Int { not @awaits(id, through) }
   claim @saved() >= (old self).saved()
   claim identical(self, TermLog { ..old self, saving: @saving })
 

@@ -349,3 +349,13 @@ test "a restored log is saved, and replays its entries as they're committed agai
 test "stored entries whose terms decrease aren't restored" {
   expect TextLog.restore(snapshot_at(5, 2), log_of([1]).entries) fails :term_decreases
 }
+
+test "each error says what went wrong" {
+  expect LogError.all.map(error => "{error}") == [
+    "an entry's term is lower than the one before it",
+    "an entry's index would be too large for an Int",
+    "the sender's log conflicts with a committed entry",
+    "an entry can't be applied until it's committed and saved",
+    "an entry can't be compacted until it's applied",
+  ]
+}
