@@ -17,6 +17,9 @@
 5. A refusal's hint skips whole terms, and never skips an entry that both copies share.
 6. Nothing is applied until it's committed and saved, and nothing is compacted until it's applied.
 7. A call that's refused or fails changes nothing.
+8. The next write brings the snapshot if it's new, and every entry that's new or was replaced.
+9. Storage that follows the writes holds all that `saved()` says, wherever a crash stops it.
+10. A log's `applied` never goes back, and only `mark_applied` moves it.
 
 ## Other rules
 - A batch commits no further than its own last entry, whatever its sender has committed.

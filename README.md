@@ -53,9 +53,9 @@ demo/main.stet also commits, applies and compacts. Run it with `stet run demo/ma
 | `get`, `term_at`, `has`, `last()`, `saved()`, `committed`, `applied`, `entries`, `snapshot` | Read the log. |
 
 A call's time is in proportion to the entries that it takes, returns or drops, plus at most a binary
-search, and `compact` also moves the entries that remain. Batches and writes hold copies, so wrap a
-large command or state in `Frozen`. In bench/main.stet, replacing ten million small entries takes
-about 40 ms.
+search. `compact` also moves the entries that remain, and `mark_saved` looks through the earlier
+writes in flight. Batches and writes hold copies, so wrap a large command or state in `Frozen`. In
+bench/main.stet, replacing ten million small entries takes about 40 ms.
 
 ## Your part
 - **Drop messages from deposed leaders** before they reach `accept` or `install`. The log doesn't
@@ -63,7 +63,10 @@ about 40 ms.
 - **Acknowledge no more than `saved()`.** Either save before you answer, or send the lower of that
   and the outcome's index. A refusal acknowledges nothing.
 - **Do every write, in order,** and its steps in the order that `Write` gives. Notices may come
-  late, twice or out of order.
+  late, twice or out of order, but never before the write is durable.
+- **On a restart, drop the old log's writes and notices,** since the new log uses their ids again.
+  Give `restore` the stored entries up to the first missing index. No write brings the snapshot at
+  index 0, so until one brings another, make it from the state that you gave `new`.
 - **As leader, commit with your own term,** and the index that a majority has saved.
 
 tests/cluster.tests has three replicas that do all of this.
@@ -75,20 +78,35 @@ tests/cluster.tests has three replicas that do all of this.
   that conflicts replaces them from the first conflict on, and keeps all those before it.
 - Whatever happens while a write is in flight, its notice is ignored if another entry has taken the
   place of one of its own, even if that one has since come back. Only a notice raises `saved()`.
+- A notice counts unless it's old news, or a batch or a leader's snapshot has since replaced an
+  uncommitted entry that it vouches for. With nothing left to write, the latest write's notice
+  saves the whole log.
+- The next write brings the snapshot if it's new, and every entry that's new or was replaced.
+- Storage that follows the writes holds all that `saved()` says, as entries or in its snapshot.
+  Wherever a crash stops it, `restore` succeeds, and gives the start of a log that this one once
+  was, at least that long. That covers retries, deleting compacted entries, and repeated crashes.
 - Terms never decrease along the log.
-- After a refusal, the leader's next try is further back, and skips no entry that both still hold.
-  It's either for an entry that the follower has, or in an earlier term.
+- After a refusal, the leader's next batch is further back, and skips no entry that both still hold.
+  It follows either an entry that the follower has, or one in an earlier term.
 - Only entries that are committed and saved are applied, and only applied ones are compacted.
-- A call that's refused or fails changes nothing. A batch fails only if its terms decrease, its
-  indexes overflow or it conflicts with a committed entry.
+  A log's `applied` never goes back, and only `mark_applied` moves it.
+- A call that's refused or fails changes nothing, and its error gives the true cause. A batch fails
+  only if its terms decrease, its indexes overflow or it conflicts with a committed entry.
 
-The proofs are checked for logs of Text, and the code never looks inside a command or a state. So it
-takes two entries with the same index and term to be the same, and trusts a snapshot's state.
+## Where the proofs stop
+- They're about one log, or one refusal between two, and take it that you do your part.
+- They're checked for logs of Text, and the code never looks inside a command or a state. So it
+  takes two entries with the same index and term to be the same. It trusts a snapshot's state, and
+  that a leader's snapshot includes the entries committed here.
+- Storage is the model in laws/storage.stet, and not yours. It stores each entry and each snapshot
+  whole or not at all, and never loses or damages what's durable.
+- The laws about several calls cover those listed in proved.stet's `Call`, so add any new one there.
 
 ## What's only tested
-- That storage which follows the writes holds all that `saved()` says, and restores after a crash.
-- That replicas agree and catch up, despite lost messages, late notices and changes of leader.
-- Which error a call fails with, and that a notice is never ignored without cause. Random calls are
-  compared with a plain model.
+- That replicas agree and catch up, despite lost messages, late notices, torn writes and changes of
+  leader.
+- That messages survive JSON, and the wording of errors.
+
+Random calls are also compared with a plain model. Speed is only measured, by the benchmark.
 
 That the count of writes fits an Int is checked at run time.

@@ -48,7 +48,7 @@ pub fn Outcome.position(self) -> Position {
   }
 }
 
-// Names one write of one log. It means nothing to another log, or after a restart.
+// Names one write of one log. Another log, or a restored one, could mistake it for one of its own.
 pub type WriteId { number: Int }
 
 pub WriteId is Equal
