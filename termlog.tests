@@ -346,6 +346,28 @@ test "a restored log is saved, and replays its entries as they're committed agai
   expect log.next_to_apply() is some(:run(entries)) and entries == log.entries
 }
 
+test "a notice from before a restart doesn't save the entries that replaced its own" {
+  var lost = log_of([1])
+  stale = write_of(edit lost)
+
+  var log = TextLog.restore(lost.snapshot, stale.entries)
+  _ = log.accept(batch_of(at(0, 0), List.filled(each(1, 3), Term(2))))
+  write = write_of(edit log)
+  expect not log.mark_saved(stale.id) and log.saved() == 0
+  expect log.mark_saved(write.id) and log.saved() == log.last().index
+}
+
+test "a notice from before a restart doesn't save the entries that follow its own" {
+  var lost = log_of([1])
+  stale = write_of(edit lost)
+
+  var log = TextLog.restore(lost.snapshot, stale.entries)
+  _ = log.accept(batch_of(at(1, 1), [1]))
+  write = write_of(edit log)
+  expect not log.mark_saved(stale.id) and log.saved() == 1
+  expect log.mark_saved(write.id) and log.saved() == 2
+}
+
 test "stored entries whose terms decrease aren't restored" {
   expect TextLog.restore(snapshot_at(5, 2), log_of([1]).entries) fails :term_decreases
 }
