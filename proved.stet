@@ -69,3 +69,14 @@ pub fn give_late_notice(edit log: TextLog, meanwhile: [Call]) -> Bool {
 
   log.mark_saved(write.id)
 }
+
+// A notice may go astray, as when it outlives a restart. Whichever log it came from, it only counts
+// for a write that ends at the same entry as its own.
+pub fn give_stray_notice(edit log: TextLog, edit other: TextLog) -> Bool {
+  spec end = (old other).last()
+
+  claim if result { log.saved() == end.index and log.holds(end.index, end.term) }
+
+  write = other.next_write() else return false
+  log.mark_saved(write.id)
+}
