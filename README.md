@@ -64,7 +64,8 @@ bench/main.stet, replacing ten million small entries takes about 40 ms.
   and the outcome's index. A refusal acknowledges nothing.
 - **Do every write, in order,** and its steps in the order that `Write` gives. Notices may come
   late, twice or out of order, but never before the write is durable.
-- **On a restart, drop the old log's writes and notices,** since the new log uses their ids again.
+- **On a restart, drop the old log's writes and notices.** The new log would take an old notice for
+  that of a write of its own which ends at the same entry, and has as many writes before it.
   Give `restore` the stored entries up to the first missing index. No write brings the snapshot at
   index 0, so until one brings another, make it from the state that you gave `new`.
 - **As leader, commit with your own term,** and the index that a majority has saved.
@@ -78,6 +79,8 @@ tests/cluster.tests has three replicas that do all of this.
   that conflicts replaces them from the first conflict on, and keeps all those before it.
 - Whatever happens while a write is in flight, its notice is ignored if another entry has taken the
   place of one of its own, even if that one has since come back. Only a notice raises `saved()`.
+- A notice from another log, such as the one before a restart, counts only if this log has the
+  entry at which that write ended, or a snapshot that may stand for it. It saves no further.
 - A notice counts unless it's old news, or a batch or a leader's snapshot has since replaced an
   uncommitted entry that it vouches for. With nothing left to write, the latest write's notice
   saves the whole log.

@@ -60,9 +60,7 @@ pub fn give_late_notice(edit log: TextLog, meanwhile: [Call]) -> Bool {
   write = log.next_write() else return false
   for call in meanwhile {
     invariant log.has_issued(write.id)
-    invariant every through: Int {
-      if log.awaits(write.id, through) { through == end and log.keeps(old log, end) }
-    }
+    invariant if log.awaits(write.id) { log.keeps(old log, end) }
 
     make(edit log, call) catch _ { continue }
   }

@@ -1,23 +1,26 @@
 // Tracks how much of a log is saved, while writes to storage are still in flight.
-//
-// A notice names a write, and not an index and a term. An entry can be replaced and later come back
-// from another leader, and a late notice of its first write would then vouch for an entry that
-// storage is about to overwrite.
 
-// A write in flight, none of whose entries has been replaced.
-data Pending { id: Int, through: Int }
+// A write's number, and the index and term at which the log then ended.
+//
+// It needs the number because an entry can be replaced and later come back from another leader, and
+// a late notice of its first write would then vouch for an entry that storage is about to
+// overwrite. It needs the rest because a restored log uses the numbers again.
+pub type WriteId { internal number: Int, internal through: Int, internal term: Int }
+
+pub WriteId is Equal
 
 pub type Progress {
   pub readonly saved: Int,
   // The next write's entries start after this index.
   pub readonly handed_out: Int,
-  pending: Deque<Pending> = Deque(),
-  pub readonly next_id: Int = 0,
+  // The writes in flight, none of whose entries has been replaced.
+  pending: Deque<WriteId> = Deque(),
+  pub readonly next_number: Int = 0,
 }
   claim 0 <= @saved <= @handed_out
   claim is_oldest_first(@pending)
   claim every at in 0..@pending.size {
-    @pending[at].id < @next_id and @saved <= @pending[at].through <= @handed_out
+    @pending[at].number < @next_number and @saved <= @pending[at].through <= @handed_out
   }
 
 pub fn Progress.new(saved: Int) -> Progress {
@@ -27,51 +30,48 @@ pub fn Progress.new(saved: Int) -> Progress {
 }
 
 // Returns an id that no earlier write had.
-pub fn Progress.start_write(edit self, through: Int) -> Int {
+pub fn Progress.start_write(edit self, through: Int, term: Int) -> WriteId {
   require through >= @handed_out
 
-  claim @awaits(result, through)
+  claim @awaits(result)
 
-  id = @next_id
-  @next_id += 1
+  id = WriteId { number: @next_number, through, term }
+  @next_number += 1
   @handed_out = through
-  @pending.push_back(Pending { id, through })
+  @pending.push_back(id)
   id
 }
 
 // Writes are done in order, so this also finishes the earlier ones.
-pub fn Progress.finish_write(edit self, id: Int) -> Bool {
-  claim if result { (old self).awaits(id, @saved) } else { identical(self, old self) }
-  claim every through: Int {
-    if (old self).awaits(id, through) { result and @saved == through }
-  }
-
-  claim every other: Int, through: Int {
-    if @awaits(other, through) { (old self).awaits(other, through) }
+pub fn Progress.finish_write(edit self, id: WriteId) -> Bool {
+  claim result == (old self).awaits(id)
+  claim if result { @saved == id.through } else { identical(self, old self) }
+  claim every other: WriteId {
+    if @awaits(other) { (old self).awaits(other) }
   }
 
   at = @find(id) else return false
-  @saved = @pending[at].through
+  @saved = id.through
   drop_oldest(edit @pending, at + 1)
   true
 }
 
 // Notices mostly come in order, so this seldom looks past the first write.
-fn Progress.find(self, id: Int) -> Size? {
-  claim if result is some(at) { at < @pending.size and @pending[at].id == id }
+fn Progress.find(self, id: WriteId) -> Size? {
+  claim if result is some(at) { at < @pending.size and @pending[at] == id }
   claim if result is none {
-    every at in 0..@pending.size { @pending[at].id != id }
+    every at in 0..@pending.size { @pending[at] != id }
   }
 
   for at in 0..@pending.size {
-    if @pending[at].id == id { return at }
-    if @pending[at].id > id { return none }
+    if @pending[at] == id { return at }
+    if @pending[at].number > id.number { return none }
   }
 
   none
 }
 
-fn drop_oldest(edit writes: Deque<Pending>, count: Size) {
+fn drop_oldest(edit writes: Deque<WriteId>, count: Size) {
   require count <= writes.size
 
   claim writes.size == old writes.size - count
@@ -88,8 +88,8 @@ fn drop_oldest(edit writes: Deque<Pending>, count: Size) {
 pub fn Progress.forget_after(edit self, kept: Int) {
   require kept >= 0
 
-  claim every id: Int, through: Int {
-    @awaits(id, through) == ((old self).awaits(id, through) and through <= kept)
+  claim every id: WriteId {
+    @awaits(id) == ((old self).awaits(id) and id.through <= kept)
   }
 
   @saved = min(@saved, kept)
@@ -104,7 +104,7 @@ pub fn Progress.skip_to(edit self, index: Int) {
   @handed_out = index
 }
 
-fn drop_past(edit writes: Deque<Pending>, kept: Int) {
+fn drop_past(edit writes: Deque<WriteId>, kept: Int) {
   claim writes.size <= old writes.size
   claim every at in 0..writes.size { writes[at] == (old writes)[at] }
   claim every at in writes.size..old writes.size { (old writes)[at].through > kept }
@@ -117,15 +117,16 @@ fn drop_past(edit writes: Deque<Pending>, kept: Int) {
   }
 }
 
-// Whether a notice of this write would be taken to mean that the log is saved through this index.
-pub spec fn Progress.awaits(self, id: Int, through: Int) -> Bool {
-  any at in 0..@pending.size { @pending[at].id == id and @pending[at].through == through }
+// Whether a notice of this write would count.
+pub spec fn Progress.awaits(self, id: WriteId) -> Bool {
+  any at in 0..@pending.size { @pending[at] == id }
 }
 
-spec fn is_oldest_first(writes: Deque<Pending>) -> Bool {
+spec fn is_oldest_first(writes: Deque<WriteId>) -> Bool {
   every later in 0..writes.size {
     every earlier in 0..later {
-      writes[earlier].id < writes[later].id and writes[earlier].through <= writes[later].through
+      writes[earlier].number < writes[later].number
+        and writes[earlier].through <= writes[later].through
     }
   }
 }

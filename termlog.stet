@@ -48,10 +48,9 @@ pub fn Outcome.position(self) -> Position {
   }
 }
 
-// Names one write of one log. Another log, or a restored one, could mistake it for one of its own.
-pub type WriteId { number: Int }
-
-pub WriteId is Equal
+// Names one write of one log. Another log, or a restored one, could only mistake it for a write of
+// its own that ends at the same entry, and has as many writes before it.
+pub type WriteId = saving.WriteId
 
 // A job for storage. Unless it's done atomically, its steps have to become durable in this order:
 // 1. Delete the stored entries whose index is above `after`, from the last one back.
@@ -106,6 +105,9 @@ pub type TermLog<Command: Owned, State: Owned> {
   claim @saving.handed_out <= @snapshot.last.index + @entries.size
   claim @snapshot.last.index <= @saving.handed_out
   claim @applied <= @committed and @applied <= @saving.saved
+  claim every id: WriteId {
+    if @awaits(id) { @holds(id.through, id.term) }
+  }
 
   // A committed entry is never replaced.
   claim every pub method {
@@ -114,9 +116,9 @@ pub type TermLog<Command: Owned, State: Owned> {
 
   // A notice is only awaited for as long as none of its write's entries has been replaced.
   claim every pub method {
-    every id: WriteId, through: Int {
-      if (old self).has_issued(id) and @awaits(id, through) {
-        (old self).awaits(id, through) and @keeps(old self, through)
+    every id: WriteId {
+      if (old self).has_issued(id) and @awaits(id) {
+        (old self).awaits(id) and @keeps(old self, id.through)
       }
     }
   }
@@ -394,8 +396,8 @@ pub fn TermLog.install(edit self, take snapshot: Snapshot<State>) -> Outcome fai
 
   // Of the entries that were here, only the committed ones are known to be the leader's too.
   claim if succeeds and not is_held {
-    @saved() <= was.committed and every id: WriteId, through: Int {
-      if @awaits(id, through) { through <= was.committed }
+    @saved() <= was.committed and every id: WriteId {
+      if @awaits(id) { id.through <= was.committed }
     }
   }
 
@@ -472,15 +474,17 @@ pub fn TermLog.next_write<Command: Owned + Copy, State: Owned + Copy>(
       and identical(write.snapshot, if old @is_snapshot_new { some(@snapshot) } else { none })
       and not (old self).has_issued(write.id)
       and @has_issued(write.id)
-      and @awaits(write.id, @last().index)
+      and @awaits(write.id)
+      and write.id.through == @last().index
+      and write.id.term == @last().term
   }
 
   after = @saving.handed_out
-  end = @last().index
+  end = @last()
   has_snapshot = replace(edit @is_snapshot_new, false)
-  if after == end and not has_snapshot { return none }
+  if after == end.index and not has_snapshot { return none }
   Write {
-    id: WriteId { number: @saving.start_write(end) },
+    id: @saving.start_write(end.index, end.term),
     after,
     snapshot: if has_snapshot { @snapshot } else { none },
     entries: @entries_after(after),
@@ -490,20 +494,17 @@ pub fn TermLog.next_write<Command: Owned + Copy, State: Owned + Copy>(
 // Takes the notice that a write is durable, along with all those before it. Returns false, and
 // changes nothing, if it's old news or any of that write's entries has since been replaced.
 pub fn TermLog.mark_saved(edit self, id: WriteId) -> ignorable Bool {
-  claim if result { (old self).awaits(id, @saved()) } else { identical(self, old self) }
-  claim every through: Int {
-    if (old self).awaits(id, through) { result and @saved() == through }
+  claim result == (old self).awaits(id)
+  claim if result { @saved() == id.through } else { identical(self, old self) }
+  claim every later: WriteId {
+    if later.number > id.number and (old self).awaits(later) { @awaits(later) }
   }
 
-  claim every later: WriteId, through: Int {
-    if later.number > id.number and (old self).awaits(later, through) { @awaits(later, through) }
-  }
-
-  claim every through: Int { not @awaits(id, through) }
+  claim not @awaits(id)
   claim @saved() >= (old self).saved()
   claim identical(self, TermLog { ..old self, saving: @saving })
 
-  @saving.finish_write(id.number)
+  @saving.finish_write(id)
 }
 
 // Lends what's committed and saved but not yet applied, until `mark_applied` says that it's done.
@@ -664,16 +665,14 @@ pub spec fn TermLog.owes_nothing(self) -> Bool {
   @saving.handed_out == @snapshot.last.index + @entries.size and not @is_snapshot_new
 }
 
-pub spec fn TermLog.has_issued(self, id: WriteId) -> Bool { id.number < @saving.next_id }
+pub spec fn TermLog.has_issued(self, id: WriteId) -> Bool { id.number < @saving.next_number }
 
-// Whether a notice of this write would be taken to mean that the log is saved through this index.
-pub spec fn TermLog.awaits(self, id: WriteId, through: Int) -> Bool {
-  @saving.awaits(id.number, through)
-}
+// Whether a notice of this write would count.
+pub spec fn TermLog.awaits(self, id: WriteId) -> Bool { @saving.awaits(id) }
 
 // Through this index, what was saved still is, and each notice that was awaited still is.
 pub spec fn TermLog.keeps_saving(self, before: TermLog<Command, State>, through: Int) -> Bool {
-  @saved() >= min(before.saved(), through) and every id: WriteId, end: Int {
-    if end <= through and before.awaits(id, end) { @awaits(id, end) }
+  @saved() >= min(before.saved(), through) and every id: WriteId {
+    if id.through <= through and before.awaits(id) { @awaits(id) }
   }
 }

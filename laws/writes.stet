@@ -21,16 +21,16 @@ pub type Run {
   claim stays_stored(@log, @log.saved(), @writes, @versions, @noticed)
   claim every n in 0..@writes.size { @log.has_issued(@writes[n].id) }
   claim every n in 0..@writes.size {
-    every through: Int {
-      if @log.awaits(@writes[n].id, through) {
-        stays_stored(@log, through, @writes, @versions, n + 1)
-      }
-    }
+    id = @writes[n].id
+    not @log.awaits(id) or stays_stored(@log, id.through, @writes, @versions, n + 1)
   }
 
   // Saving never stalls. With nothing left to write, the latest write's notice saves the whole log.
   claim if @log.owes_nothing() and @log.saved() < @log.last().index {
-    @noticed < @writes.size and @log.awaits(@writes[@writes.size - 1].id, @log.last().index)
+    @noticed < @writes.size
+      and @writes.last() is some(latest)
+      and @log.awaits(latest.id)
+      and latest.id.through == @log.last().index
   }
 
 // Takes a log as `new` or `restore` returns it.
