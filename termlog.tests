@@ -194,6 +194,19 @@ test "a late notice is ignored even if the replaced entry has come back" {
   expect log.mark_saved(again.id) and log.saved() == 1
 }
 
+test "late notices are turned away quickly, however many writes are in flight" {
+  kept = 300_000
+  var log = TextLog.new(""), ids = List<WriteId>()
+  for _ in 0..2 * kept {
+    _ = log.append(1, "")
+    ids.push(write_of(edit log).id)
+  }
+
+  _ = log.accept(batch_of(at(kept, 1), [2]))
+  for id in ids[kept..] { expect not log.mark_saved(id) }
+  expect log.mark_saved(ids[kept - 1]) and log.saved() == kept
+}
+
 test "an entry is applied only once it's both committed and saved" {
   var log = log_of([1, 2])
   write = write_of(edit log)
