@@ -53,8 +53,8 @@ demo/main.stet also commits, applies and compacts. Run it with `stet run demo/ma
 | `get`, `term_at`, `has`, `last()`, `saved()`, `committed`, `applied`, `entries`, `snapshot` | Read the log. |
 
 A call's time is in proportion to the entries that it takes, returns or drops, plus at most a binary
-search. `compact` also moves the entries that remain, and `mark_saved` looks through the earlier
-writes in flight. Batches and writes hold copies, so wrap a large command or state in `Frozen`. In
+search. `compact` also moves the entries that remain, and `mark_saved` takes a step for each write
+that it finishes. Batches and writes hold copies, so wrap a large command or state in `Frozen`. In
 bench/main.stet, replacing ten million small entries takes about 40 ms.
 
 ## Your part
@@ -83,7 +83,7 @@ tests/cluster.tests has three replicas that do all of this.
   entry at which that write ended, or a snapshot that may stand for it. It saves no further.
 - A notice counts unless it's old news, or a batch or a leader's snapshot has since replaced an
   uncommitted entry that it vouches for. With nothing left to write, the latest write's notice
-  saves the whole log.
+  saves the whole log. Ignoring a notice takes at most 200 steps, however many writes are in flight.
 - The next write brings the snapshot if it's new, and every entry that's new or was replaced.
 - Storage that follows the writes holds all that `saved()` says, as entries or in its snapshot.
   Wherever a crash stops it, `restore` succeeds, and gives the start of a log that this one once
@@ -110,6 +110,6 @@ tests/cluster.tests has three replicas that do all of this.
   leader.
 - That messages survive JSON, and the wording of errors.
 
-Random calls are also compared with a plain model. Speed is only measured, by the benchmark.
+Random calls are also compared with a plain model. Other costs are only measured, by the benchmark.
 
 That the count of writes fits an Int is checked at run time.

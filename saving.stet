@@ -56,19 +56,15 @@ pub fn Progress.finish_write(edit self, id: WriteId) -> Bool {
   true
 }
 
-// Notices mostly come in order, so this seldom looks past the first write.
 fn Progress.find(self, id: WriteId) -> Size? {
   claim if result is some(at) { at < @pending.size and @pending[at] == id }
   claim if result is none {
     every at in 0..@pending.size { @pending[at] != id }
   }
 
-  for at in 0..@pending.size {
-    if @pending[at] == id { return at }
-    if @pending[at].number > id.number { return none }
-  }
-
-  none
+  if @pending.first() == id { return 0 }  // Notices mostly come in order, and need no search.
+  at = @pending.size.partition_point(at => @pending[at].number < id.number)
+  if @pending.get(at) == id { at } else { none }
 }
 
 fn drop_oldest(edit writes: Deque<WriteId>, count: Size) {
