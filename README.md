@@ -91,13 +91,20 @@ tests/cluster.tests has three replicas that do all of this.
 - Terms never decrease along the log.
 - After a refusal, the leader's next batch is further back, and skips no entry that both still hold.
   It follows either an entry that the follower has, or one in an earlier term.
+- A rightful leader's batch or snapshot never fails, however late it comes and whatever either side
+  has compacted. The follower loses none of that leader's entries, and commits none that the leader
+  hasn't. Unless it refuses, it has the leader's very entries through its answer's position, apart
+  from those in its snapshot. It takes all of a batch that follows an entry which the two share.
 - Only entries that are committed and saved are applied, and only applied ones are compacted.
   A log's `applied` never goes back, and only `mark_applied` moves it.
 - A call that's refused or fails changes nothing, and its error gives the true cause. A batch fails
   only if its terms decrease, its indexes overflow or it conflicts with a committed entry.
 
 ## Where the proofs stop
-- They're about one log, or one refusal between two, and take it that you do your part.
+- They're about one log, or one message between two, and take it that you do your part.
+- A rightful leader is one that has all that the follower has committed, and the same entries up to
+  any position that the two share. Its own messages keep that so, but your elections have to make it
+  so in the first place.
 - They're checked for logs of Text, and the code never looks inside a command or a state. So it
   takes two entries with the same index and term to be the same. It trusts a snapshot's state, and
   that a leader's snapshot includes the entries committed here.

@@ -1,8 +1,8 @@
 // Laws about several calls, each written as a function that makes them. This file is only here for
 // its proofs, and the package's users can't import it.
-import ./termlog { Batch, Entry, Index, Position, Snapshot, Term, TermLog, Write, WriteId }
+import ./termlog { Batch, Entry, Index, Outcome, Position, Snapshot, Term, TermLog, Write, WriteId }
 
-part laws/writes, laws/storage
+part laws/sending, laws/writes, laws/storage
 
 pub type TextLog = TermLog<Text, Text>
 

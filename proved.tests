@@ -39,3 +39,31 @@ test "an entry that a crash leaves beyond a gap never comes back" {
   replica.crash()
   expect replica.run.log.entries == [entry(2, "c")]
 }
+
+fn log_of(terms: [Term], compacted: Index = 0) -> TextLog {
+  var log = TextLog.restore(TextLog.new("").snapshot, terms.map(term => entry(term, "by {term}")))
+  log.commit(Position { index: compacted, term: log.term_at(compacted) else panic("it's held") })
+  log.mark_applied(compacted)
+  log.compact(compacted, "")
+  log
+}
+
+test "the proof's follower catches up, whatever either side has compacted" {
+  terms: List<Term> = [1, 1, 3, 3, 5, 7]
+  shared = each(0..=4)
+  tails: List<List<Term>> = [[], [4], [4, 4, 6, 6, 6, 6, 6]]
+  history = log_of(terms)
+  leader = log_of(terms, compacted: each(0..=6))
+  var follower = log_of(terms[..shared] + each(tails), compacted: each(0..=shared))
+
+  // There's at most one refusal for each of the leader's four terms, and a batch for each entry.
+  var heard = leader.last()
+  for _ in 0..4 + terms.size {
+    claim is_copy_through(leader, history, terms.size) and may_follow(follower, history)
+
+    heard = send(history, leader, edit follower, heard, 1).position()
+  }
+
+  expect heard == leader.last()
+  expect follower.entries == history.entries[follower.snapshot.last.index..]
+}
