@@ -115,6 +115,16 @@ pub type TermLog<Command: Owned, State: Owned> {
     @committed >= old @committed and @keeps(old self, old @committed)
   }
 
+  // Nor is the snapshot that stands for such entries, except by a later one.
+  claim every pub method {
+    @snapshot.last.index > old @snapshot.last.index or identical(@snapshot, old @snapshot)
+  }
+
+  // Only a leader's snapshot takes the place of entries that haven't been applied.
+  claim every pub method except [install] {
+    @snapshot.last.index <= max(old @snapshot.last.index, @applied)
+  }
+
   // A notice is only awaited for as long as none of its write's entries has been replaced.
   claim every pub method {
     every id: WriteId {
