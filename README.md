@@ -90,7 +90,8 @@ tests/cluster.tests has three replicas that do all of this.
   was, at least that long. That covers retries, deleting compacted entries, and repeated crashes.
 - Terms never decrease along the log.
 - After a refusal, the leader's next batch is further back, and skips no entry that both still hold.
-  It follows either an entry that the follower has, or one in an earlier term.
+  It follows either an entry that the follower has, or one in an earlier term. The snapshot is only
+  needed if there's no earlier entry that both still hold.
 - A rightful leader's batch or snapshot never fails, however late it comes and whatever either side
   has compacted. The follower loses none of that leader's entries, and commits none that the leader
   hasn't. Unless it refuses, it has the leader's very entries through its answer's position, apart

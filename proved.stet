@@ -10,6 +10,17 @@ pub type TextLog = TermLog<Text, Text>
 pub fn probe_again(leader: TextLog, edit follower: TextLog, probe: Position) -> Position? {
   require leader.has(probe)
 
+  spec is_held = (old follower).holds(probe.index, probe.term)
+
+  claim fails == (not is_held and (old follower).committed_rules_out(probe))
+
+  // The leader only falls back on its snapshot if the two have no entry to go on from.
+  claim if succeeds and result is none and not is_held {
+    every shared: Position {
+      not (leader.has(shared) and follower.has(shared) and shared.index <= probe.index)
+    }
+  }
+
   // The search moves back, and never past an entry that both copies have.
   claim if succeeds and result is some(next) {
     next.index < probe.index and every shared: Position {
@@ -23,8 +34,9 @@ pub fn probe_again(leader: TextLog, edit follower: TextLog, probe: Position) -> 
   // the next probe is for the last of it that the follower has.
   claim if succeeds and result is some(next) { next.term < probe.term or follower.has(next) }
 
-  :refused(hint) = follower.accept(try leader.batch_for(probe, 0)) else return none
-  leader.batch_for(hint, 0)?.after
+  outcome = follower.accept(try leader.batch_for(probe, 0))
+  if outcome is not :refused(_) { return none }
+  leader.batch_for(outcome.position(), 0)?.after
 }
 
 pub type Call =
