@@ -43,11 +43,7 @@ pub fn send(
   spec start = batch.after.index
   spec end = start + batch.entries.size
   spec was = old follower
-  spec sent = batch
   prove history.has(batch.after)
-  prove every index in start + 1..=end {
-    identical(history.get(index), some(batch.entries[index - start - 1]))
-  }
 
   outcome = follower.accept(batch)
   if outcome is :refused(_) { return outcome }
@@ -55,18 +51,6 @@ pub fn send(
   // Each entry came with the batch, or else stands at or before a position that both already had.
   prove every index in was.snapshot.last.index + 1..=start {
     identical(was.get(index), history.get(index))
-  }
-
-  prove every index in was.snapshot.last.index + 1..=end {
-    if index > start and was.matches(sent, index) { identical(was.get(index), history.get(index)) }
-  }
-
-  prove every index in was.snapshot.last.index + 1..=end {
-    if was.matches(sent, index) { identical(follower.get(index), was.get(index)) }
-  }
-
-  prove every index in was.snapshot.last.index + 1..=end {
-    if not was.matches(sent, index) { identical(follower.get(index), history.get(index)) }
   }
 
   prove follower.shares_entries(history, end)
