@@ -5,6 +5,8 @@
   and replaced, the log restarts, and the entry comes back. If it ends a write that has as many
   before it as its first did, that first write's notice counts. Storage may look just as it did at
   the previous start, so the log can't tell. For now the caller drops the old log's notices.
+- **Should `restore` take the index of its first entry?** It could then refuse entries that the
+  snapshot already stands for. For now it numbers whatever it's given from the snapshot on.
 - **Who turns away a deposed leader?** SPEC.md gives a batch no sender, and the current term also
   moves with votes, which a log never sees. So the caller drops batches from older terms. The log
   can't tell by the entries, since a new leader may rightly send entries of an old term.

@@ -66,8 +66,13 @@ bench/main.stet, replacing ten million small entries takes about 40 ms.
   late, twice or out of order, but never before the write is durable.
 - **On a restart, drop the old log's writes and notices.** The new log would take an old notice for
   that of a write of its own which ends at the same entry, and has as many writes before it.
-  Give `restore` the stored entries up to the first missing index. No write brings the snapshot at
-  index 0, so until one brings another, make it from the state that you gave `new`.
+- **Give `restore` only the entries after the snapshot,** up to the first missing index. Storage may
+  still hold earlier ones, which would be renumbered and run twice. All that you pass counts as
+  saved, so sync it first. No write brings the snapshot at index 0, so until one brings another,
+  make it from the state that you gave `new`.
+- **Start a restored application from `snapshot.state`.** `next_to_apply` won't ask you to load it.
+- **Win a new term before you lead again after a restart.** Followers may have entries of the old
+  term that you never saved, and would take new ones at those indexes to be the same.
 - **As leader, commit with your own term,** and the index that a majority has saved.
 
 tests/cluster.tests has three replicas that do all of this.
