@@ -14,6 +14,8 @@
   crash never leaves the application ahead of its log.
 - **What if only some of a write's entries were replaced?** Its whole notice is ignored. The rest
   count as saved with the notice of the next write.
+- **Must compacting after every entry be cheap?** It's quadratic in the backlog, since `compact`
+  moves the entries that remain. To avoid that, the public field `entries` would become a method.
 
 ## Rules that always hold
 1. A committed entry is never replaced.

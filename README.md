@@ -53,9 +53,10 @@ demo/main.stet also commits, applies and compacts. Run it with `stet run demo/ma
 | `get`, `term_at`, `has`, `last()`, `saved()`, `committed`, `applied`, `entries`, `snapshot` | Read the log. |
 
 A call's time is in proportion to the entries that it takes, returns or drops, plus at most a binary
-search. `compact` also moves the entries that remain, and `mark_saved` takes a step for each write
-that it finishes. Batches and writes hold copies, so wrap a large command or state in `Frozen`. In
-bench/main.stet, replacing ten million small entries takes about 40 ms.
+search. `mark_saved` also takes a step for each write that it finishes. `compact` moves the entries
+that remain, so with a long backlog, call it every few thousand entries and not after each one.
+Batches and writes hold copies, so wrap a large command or state in `Frozen`. In bench/main.stet,
+replacing ten million small entries takes about 40 ms.
 
 ## Your part
 - **Drop messages from deposed leaders** before they reach `accept` or `install`. The log doesn't
@@ -111,9 +112,9 @@ tests/cluster.tests has three replicas that do all of this.
 - A rightful leader is one that has all that the follower has committed, and the same entries up to
   any position that the two share. Its own messages keep that so, but your elections have to make it
   so in the first place.
-- They're checked for logs of Text, and the code never looks inside a command or a state. So it
-  takes two entries with the same index and term to be the same. It trusts a snapshot's state, and
-  that a leader's snapshot includes the entries committed here.
+- They're checked for the types that this project uses, and the code never looks inside a command or
+  a state. So it takes two entries with the same index and term to be the same. It trusts a
+  snapshot's state, and that a leader's snapshot includes the entries committed here.
 - Storage is the model in laws/storage.stet, and not yours. It stores each entry and each snapshot
   whole or not at all, and never loses or damages what's durable.
 - The laws about several calls cover those listed in proved.stet's `Call`, so add any new one there.
@@ -123,6 +124,6 @@ tests/cluster.tests has three replicas that do all of this.
   leader.
 - That messages survive JSON, and the wording of errors.
 
-Random calls are also compared with a plain model. Other costs are only measured, by the benchmark.
+Random calls are also compared with a plain model. Times are only measured, by the benchmark.
 
 That the count of writes fits an Int is checked at run time.
