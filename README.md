@@ -89,7 +89,7 @@ tests/cluster.tests has three replicas that do all of this.
   entry at which that write ended, or a snapshot that may stand for it. It saves no further.
 - A notice counts unless it's old news, or a batch or a leader's snapshot has since replaced an
   uncommitted entry that it vouches for. With nothing left to write, the latest write's notice
-  saves the whole log. Ignoring a notice takes at most 200 steps, however many writes are in flight.
+  saves the whole log.
 - The next write brings the snapshot if it's new, and every entry that's new or was replaced.
 - Storage that follows the writes holds all that `saved()` says, as entries or in its snapshot.
   Wherever a crash stops it, `restore` succeeds, and gives the start of a log that this one once
@@ -122,8 +122,9 @@ tests/cluster.tests has three replicas that do all of this.
 ## What's only tested
 - That replicas agree and catch up, despite lost messages, late notices, torn writes and changes of
   leader.
+- That notices are handled quickly, with hundreds of thousands of writes in flight.
 - That messages survive JSON, and the wording of errors.
 
-Random calls are also compared with a plain model. Times are only measured, by the benchmark.
+Random calls are also compared with a plain model. Other costs are only measured, by the benchmark.
 
 That the count of writes fits an Int is checked at run time.

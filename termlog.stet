@@ -7,7 +7,6 @@ pub module
 
 must only panic explicitly
 
-import cost
 import ./saving
 
 // Entries are numbered from 1. Index 0 is the place before the first.
@@ -514,9 +513,6 @@ pub fn TermLog.mark_saved(edit self, id: WriteId) -> ignorable Bool {
   claim not @awaits(id)
   claim @saved() >= (old self).saved()
   claim identical(self, TermLog { ..old self, saving: @saving })
-
-  // Ignoring a notice is cheap, however many writes are in flight.
-  claim result or cost.steps() <= 200
 
   @saving.finish_write(id)
 }

@@ -194,17 +194,27 @@ test "a late notice is ignored even if the replaced entry has come back" {
   expect log.mark_saved(again.id) and log.saved() == 1
 }
 
+fn write_one_by_one(edit log: TextLog, term: Term, count: Size) -> List<WriteId> {
+  List.filled_by(count, _ => {
+    _ = log.append(term, "")
+    write_of(edit log).id
+  })
+}
+
+// This runs out of steps if any kind of notice has to look through the writes in flight.
 test "late notices are turned away quickly, however many writes are in flight" {
   kept = 300_000
-  var log = TextLog.new(""), ids = List<WriteId>()
-  for _ in 0..2 * kept {
-    _ = log.append(1, "")
-    ids.push(write_of(edit log).id)
-  }
-
-  _ = log.accept(batch_of(at(kept, 1), [2]))
-  for id in ids[kept..] { expect not log.mark_saved(id) }
+  var log = TextLog.new(""), other = TextLog.new("")
+  ids = write_one_by_one(edit log, 1, 3 * kept)
+  strays = write_one_by_one(edit other, 2, 3 * kept)
+  _ = log.accept(batch_of(at(2 * kept, 1), [3]))
   expect log.mark_saved(ids[kept - 1]) and log.saved() == kept
+
+  old_news = ids[..kept]
+  replaced = ids[2 * kept..]
+  for id in old_news + replaced + strays { expect not log.mark_saved(id) }
+  for id in ids[kept..2 * kept] { expect log.mark_saved(id) }
+  expect log.saved() == 2 * kept
 }
 
 test "an entry is applied only once it's both committed and saved" {
