@@ -391,6 +391,27 @@ test "a notice from before a restart doesn't save the entries that follow its ow
   expect log.mark_saved(write.id) and log.saved() == 2
 }
 
+fn entry(term: Term, command: Text) -> Entry<Text> { Entry { term, command } }
+
+// Has the log accept this as its first entry, and hands out the write.
+fn write_first(edit log: TextLog, first: Entry<Text>, committed: Index = 0) -> Write<Text, Text> {
+  _ = log.accept(Batch { after: at(0, 0), entries: [first], committed })
+  write_of(edit log)
+}
+
+test "a notice from before a restart doesn't save an entry that has come back" {
+  var lost = TextLog.new("")
+  first = write_first(edit lost, entry(1, "a"))
+  overwrite = write_first(edit lost, entry(2, "b"))
+
+  var log = TextLog.restore(lost.snapshot, overwrite.entries)
+  again = write_first(edit log, entry(1, "a"), committed: 1)
+  expect not log.mark_saved(first.id) and log.saved() == 0 and log.next_to_apply() is none
+  expect not log.mark_saved(overwrite.id)
+  expect log.mark_saved(again.id) and log.saved() == 1
+  expect log.next_to_apply() is some(:run(entries)) and entries == [entry(1, "a")]
+}
+
 test "stored entries whose terms decrease aren't restored" {
   expect TextLog.restore(snapshot_at(5, 2), log_of([1]).entries) fails :term_decreases
 }
