@@ -11,6 +11,8 @@ pub type Replica {
   // How many of the run's writes are durable. Storage is working on the next.
   finished: Size = 0,
   is_past_snapshot: Bool = false,
+  // Every write that was handed out before a crash, however many crashes ago.
+  old_writes: List<TextWrite> = [],
 }
   claim @run.noticed <= @finished <= @version() <= @run.writes.size
   claim is_part_of(@snapshot, @entries, @run.versions[@version()])
@@ -40,6 +42,15 @@ pub fn Replica.give_notice(edit self, number: Size) {
   require number < @finished
 
   @run.give_notice(number)
+}
+
+// A notice may also outlive any number of crashes, and then it never counts.
+pub fn Replica.give_old_notice(edit self, number: Size) -> Bool {
+  require number < @old_writes.size
+
+  claim not result and identical(self, old self)
+
+  @run.log.mark_saved(@old_writes[number].id)
 }
 
 // Step 1 of a write, for one entry. A retry may come back to this from any later step.
@@ -94,6 +105,9 @@ pub fn Replica.crash(edit self) {
   // Nothing that was saved is lost.
   claim @run.log.last().index >= saved and lost.keeps(@run.log, saved)
 
+  // Any of the lost log's notices may still come.
+  claim identical(@old_writes, old @old_writes + old @run.writes)
+
   // Nothing is made up, as it would be by joining one leader's entries to another's.
   claim any earlier in old @run.versions { is_start_of(@run.log, earlier) }
 
@@ -103,7 +117,8 @@ pub fn Replica.crash(edit self) {
   }
 
   log = TextLog.restore(@snapshot, read_to_gap(@entries, @snapshot.last.index))
-  self = Replica { run: Run.new(log), snapshot: @snapshot, entries: @entries }
+  old_writes = @old_writes + @run.writes
+  self = Replica { run: Run.new(log), snapshot: @snapshot, entries: @entries, old_writes }
 }
 
 fn read_to_gap(stored: Map<Int, Entry<Text>>, after: Index) -> List<Entry<Text>> {

@@ -1,5 +1,6 @@
 // Three replicas use the log as README.md says to, while leaders change, messages are lost, delayed
-// and repeated, notices come late, and crashes tear writes. This tries the advice with the code.
+// and repeated, notices come late, even after a restart, and crashes tear writes. This tries the
+// advice with the code.
 import random { Rng }
 import termlog { Batch, Outcome, Position, Snapshot, TermLog, Write, WriteId }
 import ./fake_storage { FakeStorage, History }
@@ -48,6 +49,7 @@ fn Replica.crash(edit self) {
     state: @storage.snapshot.state,
     term: @term,
     storage: @storage,
+    notices: @notices,
   }
 }
 

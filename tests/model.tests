@@ -64,6 +64,11 @@ fn Model.accept(edit self, batch: Batch<u64>) -> Outcome {
   if was_cut { :truncated(at) } else if has_grown { :appended(at) } else { :ignored(at) }
 }
 
+// Takes the model as it was last written. What's committed and applied wasn't stored.
+fn Model.restarted(self) -> Model {
+  Model { ..self, committed: @compacted, saved: @end(), applied: @compacted }
+}
+
 // The filler stands for the entries that the snapshot brings, and for its state.
 fn Model.install(edit self, last: Position, filler: u64) -> Outcome {
   if @agrees(last.index, last.term) {
@@ -89,8 +94,11 @@ data Pair {
   log: TermLog<u64, History> = TermLog.new([]),
   model: Model = Model {},
   storage: FakeStorage = FakeStorage {},
+  stored: Model = Model {},
   writes: List<Sent> = [],
   finished_writes: Int = 0,
+  // The writes of the logs before this one.
+  old_writes: List<Sent> = [],
 }
 
 // Picks a position near the end, which the log more often has than not.
@@ -123,7 +131,7 @@ fn answer_of(call: fn() -> Outcome fails LogError) -> Answer {
   :returned(call() catch e { return :failed(e) })
 }
 
-type Call = append | accept | install | commit | write | notice | apply | compact
+type Call = append | accept | install | commit | write | notice | apply | compact | restart
 
 fn Pair.make(edit self, call: Call) {
   at = @pick_position()
@@ -152,6 +160,8 @@ fn Pair.make(edit self, call: Call) {
       if @log.next_write() is some(write) {
         @writes.push(Sent { id: write.id, entries: @model.entries })
         @storage.perform(write)
+        @stored = @model
+        for sent in @old_writes { expect not @log.mark_saved(sent.id) }
       }
 
       @model.expect_held_by(@storage.load())
@@ -164,7 +174,15 @@ fn Pair.make(edit self, call: Call) {
       expect @log.mark_applied(at.index) fails :not_ready
     }
     :compact => @compact(max(0, @model.applied + @rng.between(-2, 1)))
+    :restart => @restart()
   }
+}
+
+fn Pair.restart(edit self) {
+  @log = @storage.load()
+  @model = @stored.restarted()
+  @old_writes.append(replace(edit @writes, []))
+  @finished_writes = 0
 }
 
 fn Pair.compact(edit self, through: Int) {
@@ -190,16 +208,25 @@ fn Pair.give_notice(edit self, number: Int) {
   }
 }
 
-test "the log agrees with a plain model" (seed: u32) {
+fn compare_with_model(seed: u32, calls: [Call]) {
   var pair = Pair { rng: random.new(seed) }
 
   // Each run favors different calls, so that some build up long tails or many writes.
-  weights = Call.all.map(call => if call == :accept { 1.0 } else { pair.rng.float() })
+  weights = calls.map(call => if call == :accept { 1.0 } else { pair.rng.float() })
   for _ in 0..200 {
-    pair.make(Call.all[pair.rng.weighted(weights) else panic("accept has a weight")])
+    pair.make(calls[pair.rng.weighted(weights) else panic("accept has a weight")])
     Pair { log, model, .. } = pair
     model.expect_held_by(log)
     expect log.committed == model.committed
     expect log.saved() == model.saved and log.applied == model.applied
   }
+}
+
+// Restarts would cut the long tails and the runs of writes short, so they have a test of their own.
+test "the log agrees with a plain model" (seed: u32) {
+  compare_with_model(seed, Call.all.filter(call => call != :restart))
+}
+
+test "it agrees across restarts too, and no old notice counts" (seed: u32) {
+  compare_with_model(seed, Call.all)
 }
