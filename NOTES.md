@@ -1,10 +1,6 @@
 # Notes
 
 ## Open questions
-- **Should `restore` take a count of restarts?** Rule 3 has one hole without it. An entry is written
-  and replaced, the log restarts, and the entry comes back. If it ends a write that has as many
-  before it as its first did, that first write's notice counts. Storage may look just as it did at
-  the previous start, so the log can't tell. For now the caller drops the old log's notices.
 - **Should `restore` take the index of its first entry?** It could then refuse entries that the
   snapshot already stands for. For now it numbers whatever it's given from the snapshot on.
 - **Who turns away a deposed leader?** SPEC.md gives a batch no sender, and the current term also
@@ -28,6 +24,8 @@
 8. The next write brings the snapshot if it's new, and every entry that's new or was replaced.
 9. Storage that follows the writes holds all that `saved()` says, wherever a crash stops it.
 10. A log's `applied` never goes back, and only `mark_applied` moves it.
+11. When each restart has a higher count, no notice from before a restart counts after it, whatever
+    either log has done.
 
 ## Other rules
 - A batch commits no further than its own last entry, whatever its sender has committed.

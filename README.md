@@ -40,7 +40,7 @@ demo/main.stet also commits, applies and compacts. Run it with `stet run demo/ma
 ## Calls
 | Call | What it does |
 |-|-|
-| `new(state)`, `restore(snapshot, entries)` | Starts empty, with a snapshot at index 0, or from what storage holds. |
+| `new(state)`, `restore(snapshot, entries, restarts)` | Starts empty, with a snapshot at index 0, or from what storage holds. |
 | `append(term, command)` | Adds a leader's own entry. |
 | `batch_for(position, max_entries)` | Builds a follower's next batch, or returns none if it needs the snapshot. |
 | `accept(batch)` | Answers `appended`, `ignored`, `truncated`, or `refused` with a hint. |
@@ -65,8 +65,13 @@ replacing ten million small entries takes about 40 ms.
   and the outcome's index. A refusal acknowledges nothing.
 - **Do every write, in order,** and its steps in the order that `Write` gives. Notices may come
   late, twice or out of order, but never before the write is durable.
-- **On a restart, drop the old log's writes and notices.** The new log would take an old notice for
-  that of a write of its own which ends at the same entry, and has as many writes before it.
+- **On a restart, drop the old log's unfinished writes.** Its notices may still come.
+- **Start with `new` only once.** Every later start goes through `restore`, even if storage is
+  empty, since a log from `new` always has a count of restarts of 0.
+- **Give `restore` a higher count at each restart,** from 1 up. If you keep the count in storage,
+  make it durable before the log's first write. If you use a count twice, the new log can take an
+  old notice for that of a write of its own which ends at the same entry, and has as many writes
+  before it. It would then acknowledge and apply entries that a crash can lose.
 - **Give `restore` only the entries after the snapshot,** up to the first missing index. Storage may
   still hold earlier ones, which would be renumbered and run twice. All that you pass counts as
   saved, so sync it first. No write brings the snapshot at index 0, so until one brings another,
@@ -85,11 +90,13 @@ tests/cluster.tests has three replicas that do all of this.
   that conflicts replaces them from the first conflict on, and keeps all those before it.
 - Whatever happens while a write is in flight, its notice is ignored if another entry has taken the
   place of one of its own, even if that one has since come back. Only a notice raises `saved()`.
-- A notice from another log, such as the one before a restart, counts only if this log has the
-  entry at which that write ended, or a snapshot that may stand for it. It saves no further.
-- A notice counts unless it's old news, or a batch or a leader's snapshot has since replaced an
-  uncommitted entry that it vouches for. With nothing left to write, the latest write's notice
-  saves the whole log.
+- A notice from a log with another count of restarts answers false and changes nothing. So when each
+  restart has a higher count, no notice from before one counts after it, whatever either log did.
+- A notice from another log with the same count only counts if this log has the entry at which that
+  write ended, or a snapshot that may stand for it. It saves no further.
+- A log's own notice counts unless it's old news, or a batch or a leader's snapshot has since
+  replaced an uncommitted entry that it vouches for. With nothing left to write, the latest write's
+  notice saves the whole log.
 - The next write brings the snapshot if it's new, and every entry that's new or was replaced.
 - Storage that follows the writes holds all that `saved()` says, as entries or in its snapshot.
   Wherever a crash stops it, `restore` succeeds, and gives the start of a log that this one once

@@ -1,6 +1,8 @@
 // Laws about several calls, each written as a function that makes them. This file is only here for
 // its proofs, and the package's users can't import it.
-import ./termlog { Batch, Entry, Index, Outcome, Position, Snapshot, Term, TermLog, Write, WriteId }
+import ./termlog {
+  Batch, Entry, Index, Outcome, Position, RestartCount, Snapshot, Term, TermLog, Write, WriteId,
+}
 
 part laws/sending, laws/writes, laws/storage
 
@@ -80,11 +82,12 @@ pub fn give_late_notice(edit log: TextLog, meanwhile: [Call]) -> Bool {
   log.mark_saved(write.id)
 }
 
-// A notice may go astray, as when it outlives a restart. Whichever log it came from, it only counts
-// for a write that ends at the same entry as its own.
+// A notice may go astray. Whichever log it came from, it only counts if that log has the same count
+// of restarts, and then only for a write that ends at the same entry as its own.
 pub fn give_stray_notice(edit log: TextLog, edit other: TextLog) -> Bool {
   spec end = (old other).last()
 
+  claim if result { log.restarts() == other.restarts() }
   claim if result { log.saved() == end.index and log.holds(end.index, end.term) }
 
   write = other.next_write() else return false

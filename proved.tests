@@ -18,7 +18,7 @@ test "the proof's storage can finish its writes, and drop what's compacted" {
   replica.start_write()
   replica.store_snapshot()
   replica.delete_compacted_entry(1)
-  replica.crash()
+  replica.crash(restarts: 1)
   expect replica.run.log.snapshot.state == "a" and replica.run.log.entries == [entry(1, "b")]
 }
 
@@ -28,7 +28,7 @@ test "an entry that a crash leaves beyond a gap never comes back" {
   replica.start_write()
   replica.store_snapshot()
   replica.store_entry(1)
-  replica.crash()
+  replica.crash(restarts: 1)
   expect replica.run.log.entries == []
 
   replica.make(:append(2, "c"))
@@ -36,12 +36,26 @@ test "an entry that a crash leaves beyond a gap never comes back" {
   replica.delete_tail_entry(2)
   replica.store_snapshot()
   replica.store_entry(0)
-  replica.crash()
+  replica.crash(restarts: 2)
   expect replica.run.log.entries == [entry(2, "c")]
 }
 
+test "the proof's notices can outlive several crashes" {
+  var replica = Replica.new("")
+  for restarts in [1, 5] {
+    replica.make(:append(1, "a"))
+    replica.start_write()
+    replica.crash(restarts)
+  }
+
+  replica.make(:append(1, "a"))
+  replica.start_write()
+  expect not replica.give_old_notice(each(0, 1))
+}
+
 fn log_of(terms: [Term], compacted: Index = 0) -> TextLog {
-  var log = TextLog.restore(TextLog.new("").snapshot, terms.map(term => entry(term, "by {term}")))
+  entries = terms.map(term => entry(term, "by {term}"))
+  var log = TextLog.restore(TextLog.new("").snapshot, entries, restarts: 1)
   log.commit(Position { index: compacted, term: log.term_at(compacted) else panic("it's held") })
   log.mark_applied(compacted)
   log.compact(compacted, "")

@@ -1,20 +1,34 @@
 // Tracks how much of a log is saved, while writes to storage are still in flight.
 
-// A write's number, and the index and term at which the log then ended.
+// A log's count of restarts, a write's number, and the index and term at which the log then ended.
 //
 // It needs the number because an entry can be replaced and later come back from another leader, and
 // a late notice of its first write would then vouch for an entry that storage is about to
-// overwrite. It needs the rest because a restored log uses the numbers again.
-pub type WriteId { internal number: Int, internal through: Int, internal term: Int }
+// overwrite. It needs the count because a restored log uses the numbers again. The index and term
+// tell apart most writes of two logs that have the same count.
+pub type WriteId {
+  internal restarts: Int,
+  internal number: Int,
+  internal through: Int,
+  internal term: Int,
+}
 
 pub WriteId is Equal
 
+// An id without the count, which all of a log's writes share. Repeating it would slow a long queue.
+data Pending { number: Int, through: Int, term: Int }
+
+fn Pending.of(id: WriteId) -> Pending {
+  Pending { number: id.number, through: id.through, term: id.term }
+}
+
 pub type Progress {
+  pub readonly restarts: Int,
   pub readonly saved: Int,
   // The next write's entries start after this index.
   pub readonly handed_out: Int,
   // The writes in flight, none of whose entries has been replaced.
-  pending: Deque<WriteId> = Deque(),
+  pending: Deque<Pending> = Deque(),
   pub readonly next_number: Int = 0,
 }
   claim 0 <= @saved <= @handed_out
@@ -23,10 +37,10 @@ pub type Progress {
     @pending[at].number < @next_number and @saved <= @pending[at].through <= @handed_out
   }
 
-pub fn Progress.new(saved: Int) -> Progress {
+pub fn Progress.new(saved: Int, restarts: Int) -> Progress {
   require saved >= 0
 
-  Progress { saved, handed_out: saved }
+  Progress { restarts, saved, handed_out: saved }
 }
 
 // Returns an id that no earlier write had.
@@ -35,10 +49,10 @@ pub fn Progress.start_write(edit self, through: Int, term: Int) -> WriteId {
 
   claim @awaits(result)
 
-  id = WriteId { number: @next_number, through, term }
+  id = WriteId { restarts: @restarts, number: @next_number, through, term }
   @next_number += 1
   @handed_out = through
-  @pending.push_back(id)
+  @pending.push_back(Pending.of(id))
   id
 }
 
@@ -50,24 +64,25 @@ pub fn Progress.finish_write(edit self, id: WriteId) -> Bool {
     if @awaits(other) { (old self).awaits(other) }
   }
 
-  at = @find(id) else return false
+  if id.restarts != @restarts { return false }
+  at = @find(Pending.of(id)) else return false
   @saved = id.through
   drop_oldest(edit @pending, at + 1)
   true
 }
 
-fn Progress.find(self, id: WriteId) -> Size? {
-  claim if result is some(at) { at < @pending.size and @pending[at] == id }
+fn Progress.find(self, write: Pending) -> Size? {
+  claim if result is some(at) { at < @pending.size and @pending[at] == write }
   claim if result is none {
-    every at in 0..@pending.size { @pending[at] != id }
+    every at in 0..@pending.size { @pending[at] != write }
   }
 
-  if @pending.first() == id { return 0 }  // Notices mostly come in order, and need no search.
-  at = @pending.size.partition_point(at => @pending[at].number < id.number)
-  if @pending.get(at) == id { at } else { none }
+  if @pending.first() == write { return 0 }  // Notices mostly come in order, and need no search.
+  at = @pending.size.partition_point(at => @pending[at].number < write.number)
+  if @pending.get(at) == write { at } else { none }
 }
 
-fn drop_oldest(edit writes: Deque<WriteId>, count: Size) {
+fn drop_oldest(edit writes: Deque<Pending>, count: Size) {
   require count <= writes.size
 
   claim writes.size == old writes.size - count
@@ -100,7 +115,7 @@ pub fn Progress.skip_to(edit self, index: Int) {
   @handed_out = index
 }
 
-fn drop_past(edit writes: Deque<WriteId>, kept: Int) {
+fn drop_past(edit writes: Deque<Pending>, kept: Int) {
   claim writes.size <= old writes.size
   claim every at in 0..writes.size { writes[at] == (old writes)[at] }
   claim every at in writes.size..old writes.size { (old writes)[at].through > kept }
@@ -115,10 +130,10 @@ fn drop_past(edit writes: Deque<WriteId>, kept: Int) {
 
 // Whether a notice of this write would count.
 pub spec fn Progress.awaits(self, id: WriteId) -> Bool {
-  any at in 0..@pending.size { @pending[at] == id }
+  id.restarts == @restarts and any at in 0..@pending.size { @pending[at] == Pending.of(id) }
 }
 
-spec fn is_oldest_first(writes: Deque<WriteId>) -> Bool {
+spec fn is_oldest_first(writes: Deque<Pending>) -> Bool {
   every later in 0..writes.size {
     every earlier in 0..later {
       writes[earlier].number < writes[later].number

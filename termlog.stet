@@ -15,6 +15,9 @@ pub type Index = Int where it >= 0
 // The numbered reign of a leader.
 pub type Term = Int where it >= 0
 
+// How many times a replica has restarted. It may skip numbers, but has to rise at each restart.
+pub type RestartCount = Int where it >= 1
+
 // Names an entry. A leader writes each index once, so two copies that have the same position have
 // the same entries up to there.
 pub data Position { index: Index, term: Term }
@@ -48,8 +51,9 @@ pub fn Outcome.position(self) -> Position {
   }
 }
 
-// Names one write of one log. Another log, or a restored one, could only mistake it for a write of
-// its own that ends at the same entry, and has as many writes before it.
+// Names one write of one log. A log with another count of restarts never takes it for its own. One
+// with the same count could, but only if a write of its own ends at the same entry, and has as many
+// writes before it.
 pub type WriteId = saving.WriteId
 
 // A job for storage. Unless it's done atomically, its steps have to become durable in this order:
@@ -160,24 +164,31 @@ pub type TermLog<Command: Owned, State: Owned> {
       and @shares_entries(old self, @saving.handed_out)
   }
 
+  // A log keeps the count of restarts that it was made with.
+  claim every pub method { @restarts() == (old self).restarts() }
+
   // An applied entry is never offered again, and only the application says how far it has got.
   claim every pub method { @applied >= old @applied }
   claim every pub method except [mark_applied] { @applied == old @applied }
 
-// Makes an empty log, for an application that starts in this state.
+// Makes an empty log, for an application that starts in this state. Its count of restarts is 0, so
+// every later start has to go through `restore`, even if storage is empty.
 pub fn TermLog.new(take state: State) -> TermLog<Command, State> {
   claim result.last() == Position { index: 0, term: 0 }
   claim identical(result.snapshot.state, old state) and result.owes_nothing()
+  claim result.restarts() == 0
 
-  starting_from(Snapshot { last: Position { index: 0, term: 0 }, state }, List<Entry<Command>>())
+  snapshot = Snapshot { last: Position { index: 0, term: 0 }, state }
+  starting_from(snapshot, List<Entry<Command>>(), restarts: 0)
 }
 
 // Rebuilds a log from storage's snapshot and the entries that follow it, up to the first missing
 // index. The application starts in the snapshot's state, and the entries are uncommitted until a
-// leader says otherwise.
+// leader says otherwise. Give a higher count of restarts each time, and no old notice will count.
 pub fn TermLog.restore(
   take snapshot: Snapshot<State>,
   take entries: List<Entry<Command>>,
+  restarts: RestartCount,
 ) -> TermLog<Command, State> fails LogError {
   claim succeeds == can_follow(old snapshot.last, old entries)
   claim (fails :out_of_indexes) == (old snapshot.last.index + old entries.size > Int.max_value())
@@ -189,21 +200,24 @@ pub fn TermLog.restore(
       and result.owes_nothing()
       and result.committed == result.snapshot.last.index
       and result.applied == result.committed
+      and result.restarts() == restarts
   }
 
   check_run(snapshot.last, entries)
-  starting_from(snapshot, entries)
+  starting_from(snapshot, entries, restarts)
 }
 
 fn starting_from<Command: Owned, State: Owned>(
   take snapshot: Snapshot<State>,
   take entries: List<Entry<Command>>,
+  restarts: Int,
 ) -> TermLog<Command, State> {
   proved require can_follow(snapshot.last, entries)
 
   start = snapshot.last.index
   saved = end_of(snapshot.last, entries).index
-  TermLog { snapshot, entries, committed: start, applied: start, saving: saving.Progress(saved) }
+  progress = saving.Progress(saved, restarts)
+  TermLog { snapshot, entries, committed: start, applied: start, saving: progress }
 }
 
 // The position of the last entry, which may be the snapshot's.
@@ -485,6 +499,7 @@ pub fn TermLog.next_write<Command: Owned + Copy, State: Owned + Copy>(
       and not (old self).has_issued(write.id)
       and @has_issued(write.id)
       and @awaits(write.id)
+      and write.id.restarts == @restarts()
       and write.id.through == @last().index
       and write.id.term == @last().term
   }
@@ -502,9 +517,11 @@ pub fn TermLog.next_write<Command: Owned + Copy, State: Owned + Copy>(
 }
 
 // Takes the notice that a write is durable, along with all those before it. Returns false, and
-// changes nothing, if it's old news or any of that write's entries has since been replaced.
+// changes nothing, if it's old news, if any of that write's entries has since been replaced, or if
+// it's from a log with another count of restarts.
 pub fn TermLog.mark_saved(edit self, id: WriteId) -> ignorable Bool {
   claim result == (old self).awaits(id)
+  claim if id.restarts != @restarts() { not result }
   claim if result { @saved() == id.through } else { identical(self, old self) }
   claim every later: WriteId {
     if later.number > id.number and (old self).awaits(later) { @awaits(later) }
@@ -674,6 +691,8 @@ pub spec fn TermLog.owes_changes_since(self, written: TermLog<Command, State>) -
 pub spec fn TermLog.owes_nothing(self) -> Bool {
   @saving.handed_out == @snapshot.last.index + @entries.size and not @is_snapshot_new
 }
+
+pub spec fn TermLog.restarts(self) -> Int { @saving.restarts }
 
 pub spec fn TermLog.has_issued(self, id: WriteId) -> Bool { id.number < @saving.next_number }
 

@@ -362,33 +362,11 @@ test "the last index can be used, and nothing can follow it" {
 }
 
 test "a restored log is saved, and replays its entries as they're committed again" {
-  var log = TextLog.restore(snapshot_at(5, 2), log_of([2, 3]).entries)
+  var log = TextLog.restore(snapshot_at(5, 2), log_of([2, 3]).entries, restarts: 1)
   expect log.last() == at(7, 3) and log.saved() == 7 and log.committed == 5 and log.applied == 5
   expect log.next_write() is none and log.next_to_apply() is none
   log.commit(at(7, 3))
   expect log.next_to_apply() is some(:run(entries)) and entries == log.entries
-}
-
-test "a notice from before a restart doesn't save the entries that replaced its own" {
-  var lost = log_of([1])
-  stale = write_of(edit lost)
-
-  var log = TextLog.restore(lost.snapshot, stale.entries)
-  _ = log.accept(batch_of(at(0, 0), List.filled(each(1, 3), Term(2))))
-  write = write_of(edit log)
-  expect not log.mark_saved(stale.id) and log.saved() == 0
-  expect log.mark_saved(write.id) and log.saved() == log.last().index
-}
-
-test "a notice from before a restart doesn't save the entries that follow its own" {
-  var lost = log_of([1])
-  stale = write_of(edit lost)
-
-  var log = TextLog.restore(lost.snapshot, stale.entries)
-  _ = log.accept(batch_of(at(1, 1), [1]))
-  write = write_of(edit log)
-  expect not log.mark_saved(stale.id) and log.saved() == 1
-  expect log.mark_saved(write.id) and log.saved() == 2
 }
 
 fn entry(term: Term, command: Text) -> Entry<Text> { Entry { term, command } }
@@ -399,12 +377,39 @@ fn write_first(edit log: TextLog, first: Entry<Text>, committed: Index = 0) -> W
   write_of(edit log)
 }
 
+fn restore_empty(restarts: RestartCount) -> TextLog {
+  TextLog.restore(snapshot_at(0, 0), [], restarts)
+}
+
+// This and the next hold even if the caller uses a count twice.
+test "a notice from before a restart doesn't save the entries that replaced its own" {
+  var lost = restore_empty(restarts: 1)
+  stale = write_first(edit lost, entry(1, "a"))
+
+  var log = TextLog.restore(lost.snapshot, stale.entries, restarts: each(1, 2))
+  _ = log.accept(batch_of(at(0, 0), List.filled(each(1, 3), Term(2))))
+  write = write_of(edit log)
+  expect not log.mark_saved(stale.id) and log.saved() == 0
+  expect log.mark_saved(write.id) and log.saved() == log.last().index
+}
+
+test "a notice from before a restart doesn't save the entries that follow its own" {
+  var lost = restore_empty(restarts: 1)
+  stale = write_first(edit lost, entry(1, "a"))
+
+  var log = TextLog.restore(lost.snapshot, stale.entries, restarts: each(1, 2))
+  _ = log.accept(batch_of(at(1, 1), [1]))
+  write = write_of(edit log)
+  expect not log.mark_saved(stale.id) and log.saved() == 1
+  expect log.mark_saved(write.id) and log.saved() == 2
+}
+
 test "a notice from before a restart doesn't save an entry that has come back" {
   var lost = TextLog.new("")
   first = write_first(edit lost, entry(1, "a"))
   overwrite = write_first(edit lost, entry(2, "b"))
 
-  var log = TextLog.restore(lost.snapshot, overwrite.entries)
+  var log = TextLog.restore(lost.snapshot, overwrite.entries, restarts: 1)
   again = write_first(edit log, entry(1, "a"), committed: 1)
   expect not log.mark_saved(first.id) and log.saved() == 0 and log.next_to_apply() is none
   expect not log.mark_saved(overwrite.id)
@@ -412,8 +417,29 @@ test "a notice from before a restart doesn't save an entry that has come back" {
   expect log.next_to_apply() is some(:run(entries)) and entries == [entry(1, "a")]
 }
 
+test "a notice from before a restart is ignored even if the very same write is made again" {
+  var lost = restore_empty(restarts: 1), log = restore_empty(restarts: each(2, Int.max_value()))
+  stale = write_first(edit lost, entry(1, "a"))
+  write = write_first(edit log, entry(1, "a"))
+  expect not log.mark_saved(stale.id) and log.saved() == 0
+  expect not lost.mark_saved(write.id) and lost.saved() == 0
+  expect log.mark_saved(write.id) and log.saved() == 1
+}
+
+test "a new log ignores the notice of another, whose write ends at a different entry" {
+  var other = log_of([1]), log = log_of([2])
+  stray = write_of(edit other)
+  write = write_of(edit log)
+  expect not log.mark_saved(stray.id)
+  expect log.mark_saved(write.id)
+}
+
+test "no restored log has the count of a new one" {
+  expect RestartCount.of(each(Int.min_value(), -1, 0)) is none
+}
+
 test "stored entries whose terms decrease aren't restored" {
-  expect TextLog.restore(snapshot_at(5, 2), log_of([1]).entries) fails :term_decreases
+  expect TextLog.restore(snapshot_at(5, 2), log_of([1]).entries, restarts: 1) fails :term_decreases
 }
 
 test "each error says what went wrong" {

@@ -11,6 +11,7 @@ pub type Replica {
   // How many of the run's writes are durable. Storage is working on the next.
   finished: Size = 0,
   is_past_snapshot: Bool = false,
+  restarts: Int = 0,
   // Every write that was handed out before a crash, however many crashes ago.
   old_writes: List<TextWrite> = [],
 }
@@ -19,6 +20,10 @@ pub type Replica {
   claim every index in @snapshot.last.index + 1..=@run.versions[@version()].last().index {
     @entries.has(index) or (@finished < @run.writes.size and index > @run.writes[@finished].after)
   }
+
+  // Each write carries the count of the log that handed it out.
+  claim @run.log.restarts() == @restarts
+  claim every write in @old_writes { write.id.restarts < @restarts }
 
   // Storage keeps an entry that counts as saved, until its own snapshot stands for that entry.
   claim every pub method {
@@ -96,7 +101,9 @@ fn has_entries_of(stored: Map<Int, Entry<Text>>, write: TextWrite) -> Bool {
 }
 
 // Loses the log and the writes in flight, and starts again from what storage holds.
-pub fn Replica.crash(edit self) {
+pub fn Replica.crash(edit self, restarts: RestartCount) {
+  require restarts > @restarts
+
   spec lost = old @run.log
   spec saved = lost.saved()
 
@@ -116,9 +123,9 @@ pub fn Replica.crash(edit self) {
     is_start_of(@run.log, lost) and @run.log.last() == lost.last()
   }
 
-  log = TextLog.restore(@snapshot, read_to_gap(@entries, @snapshot.last.index))
+  log = TextLog.restore(@snapshot, read_to_gap(@entries, @snapshot.last.index), restarts)
   old_writes = @old_writes + @run.writes
-  self = Replica { run: Run.new(log), snapshot: @snapshot, entries: @entries, old_writes }
+  self = Replica { run: Run.new(log), snapshot: @snapshot, entries: @entries, restarts, old_writes }
 }
 
 fn read_to_gap(stored: Map<Int, Entry<Text>>, after: Index) -> List<Entry<Text>> {

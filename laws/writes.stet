@@ -20,6 +20,7 @@ pub type Run {
   // would make saved.
   claim stays_stored(@log, @log.saved(), @writes, @versions, @noticed)
   claim every n in 0..@writes.size { @log.has_issued(@writes[n].id) }
+  claim every write in @writes { write.id.restarts == @log.restarts() }
   claim every n in 0..@writes.size {
     id = @writes[n].id
     not @log.awaits(id) or stays_stored(@log, id.through, @writes, @versions, n + 1)

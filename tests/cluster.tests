@@ -44,8 +44,9 @@ fn Replica.tear_write(edit self, edit rng: Rng) {
 }
 
 fn Replica.crash(edit self) {
+  log = @storage.restart()
   self = Replica {
-    log: @storage.load(),
+    log,
     state: @storage.snapshot.state,
     term: @term,
     storage: @storage,

@@ -9,6 +9,7 @@ pub data FakeStorage {
   entries: Map<Int, Entry<u64>> = Map(),
   // Whether it deletes the entries that a snapshot stands for, which a write leaves up to it.
   is_tidy: Bool = true,
+  restarts: Int = 0,
 }
 
 type Change = delete(Int) | store_snapshot(Snapshot<History>) | store(Int, Entry<u64>)
@@ -51,11 +52,18 @@ pub fn FakeStorage.perform(edit self, write: Write<u64, History>) {
   @tear(write, @count_changes(write))
 }
 
+pub fn FakeStorage.restart(edit self) -> TermLog<u64, History> {
+  log = @load()
+  @restarts += 1
+  log
+}
+
+// The log that the next restart would begin with.
 pub fn FakeStorage.load(self) -> TermLog<u64, History> {
   var entries = List<Entry<u64>>()
   while @entries.get(@snapshot.last.index + entries.size + 1) is some(entry) { entries.push(entry) }
 
   // In this order, no write leaves a gap, wherever it stops.
   expect @entries.all((index, _) => index <= @snapshot.last.index + entries.size)
-  TermLog.restore(@snapshot, entries)
+  TermLog.restore(@snapshot, entries, restarts: @restarts + 1)
 }

@@ -179,7 +179,7 @@ fn Pair.make(edit self, call: Call) {
 }
 
 fn Pair.restart(edit self) {
-  @log = @storage.load()
+  @log = @storage.restart()
   @model = @stored.restarted()
   @old_writes.append(replace(edit @writes, []))
   @finished_writes = 0
