@@ -438,6 +438,11 @@ test "no restored log has the count of a new one" {
   expect RestartCount.of(each(Int.min_value(), -1, 0)) is none
 }
 
+test "entries that the snapshot stands for aren't restored" {
+  stored = [entry(1, "a"), entry(1, "b"), entry(1, "c")]
+  expect TextLog.restore(snapshot_at(2, 1), stored, restarts: 1) fails _
+}
+
 test "stored entries whose terms decrease aren't restored" {
   expect TextLog.restore(snapshot_at(5, 2), log_of([1]).entries, restarts: 1) fails :term_decreases
 }
