@@ -123,9 +123,26 @@ pub fn Replica.crash(edit self, restarts: RestartCount) {
     is_start_of(@run.log, lost) and @run.log.last() == lost.last()
   }
 
-  log = TextLog.restore(@snapshot, read_to_gap(@entries, @snapshot.last.index), restarts)
+  log = load(@snapshot, @entries, after: @snapshot.last.index, restarts)
   old_writes = @old_writes + @run.writes
   self = Replica { run: Run.new(log), snapshot: @snapshot, entries: @entries, restarts, old_writes }
+}
+
+// Whatever storage holds, and wherever the caller starts to read it, each entry is restored at the
+// index where storage had it, or there's no log.
+pub fn load(
+  snapshot: Snapshot<Text>,
+  stored: Map<Int, Entry<Text>>,
+  after: Index,
+  restarts: RestartCount,
+) -> TextLog {
+  claim if succeeds {
+    every index in result.snapshot.last.index + 1..=result.last().index {
+      identical(result.get(index), stored.get(index))
+    }
+  }
+
+  TextLog.restore(snapshot, read_to_gap(stored, after), restarts)
 }
 
 fn read_to_gap(stored: Map<Int, Entry<Text>>, after: Index) -> List<Entry<Text>> {
