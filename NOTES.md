@@ -1,8 +1,6 @@
 # Notes
 
 ## Open questions
-- **Should `restore` take the index of its first entry?** It could then refuse entries that the
-  snapshot already stands for. For now it numbers whatever it's given from the snapshot on.
 - **Who turns away a deposed leader?** SPEC.md gives a batch no sender, and the current term also
   moves with votes, which a log never sees. So the caller drops batches from older terms. The log
   can't tell by the entries, since a new leader may rightly send entries of an old term.
@@ -22,10 +20,12 @@
 6. Nothing is applied until it's committed and saved, and nothing is compacted until it's applied.
 7. A call that's refused or fails changes nothing.
 8. The next write brings the snapshot if it's new, and every entry that's new or was replaced.
-9. Storage that follows the writes holds all that `saved()` says, wherever a crash stops it.
+9. Storage that follows the writes holds all that `saved()` says. Wherever a crash stops it,
+   `restore` succeeds, and loses nothing that was saved.
 10. A log's `applied` never goes back, and only `mark_applied` moves it.
 11. When each restart has a higher count, no notice from before a restart counts after it, whatever
     either log has done.
+12. A restored log has its first entry at the index where storage had it, or there's no log.
 
 ## Other rules
 - A batch commits no further than its own last entry, whatever its sender has committed.

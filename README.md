@@ -40,7 +40,7 @@ demo/main.stet also commits, applies and compacts. Run it with `stet run demo/ma
 ## Calls
 | Call | What it does |
 |-|-|
-| `new(state)`, `restore(snapshot, entries, restarts)` | Starts empty, with a snapshot at index 0, or from what storage holds. |
+| `new(state)`, `restore(snapshot, entries, first_index, restarts)` | Starts empty, with a snapshot at index 0, or from what storage holds. |
 | `append(term, command)` | Adds a leader's own entry. |
 | `batch_for(position, max_entries)` | Builds a follower's next batch, or returns none if it needs the snapshot. |
 | `accept(batch)` | Answers `appended`, `ignored`, `truncated`, or `refused` with a hint. |
@@ -72,10 +72,13 @@ replacing ten million small entries takes about 40 ms.
   make it durable before the log's first write. If you use a count twice, the new log can take an
   old notice for that of a write of its own which ends at the same entry, and has as many writes
   before it. It would then acknowledge and apply entries that a crash can lose.
-- **Give `restore` only the entries after the snapshot,** up to the first missing index. Storage may
-  still hold earlier ones, which would be renumbered and run twice. All that you pass counts as
-  saved, so sync it first. No write brings the snapshot at index 0, so until one brings another,
-  make it from the state that you gave `new`.
+- **Give `restore` only the entries after the snapshot,** and the index at which storage holds the
+  first of them. Storage may still hold earlier ones, so skip those. Unless that index is just after
+  the snapshot's last, `restore` fails with `wrong_first_index`. With no entries, any index will do.
+- **Stop reading at the first missing index,** even if that leaves no entries. `restore` can't see a
+  gap among the entries, and would renumber those after it.
+- **Sync storage before you restore,** since all that you pass counts as saved. No write brings the
+  snapshot at index 0, so until one brings another, make it from the state that you gave `new`.
 - **Start a restored application from `snapshot.state`.** `next_to_apply` won't ask you to load it.
 - **Win a new term before you lead again after a restart.** Followers may have entries of the old
   term that you never saved, and would take new ones at those indexes to be the same.
@@ -101,6 +104,8 @@ tests/cluster.tests has three replicas that do all of this.
 - Storage that follows the writes holds all that `saved()` says, as entries or in its snapshot.
   Wherever a crash stops it, `restore` succeeds, and gives the start of a log that this one once
   was, at least that long. That covers retries, deleting compacted entries, and repeated crashes.
+- A restored log has its first entry at the index that you gave, or there's no log. If you read up
+  to the first missing index, each entry is where storage had it, wherever you started.
 - Terms never decrease along the log.
 - After a refusal, the leader's next batch is further back, and skips no entry that both still hold.
   It follows either an entry that the follower has, or one in an earlier term. The snapshot is only

@@ -55,7 +55,7 @@ test "the proof's notices can outlive several crashes" {
 
 fn log_of(terms: [Term], compacted: Index = 0) -> TextLog {
   entries = terms.map(term => entry(term, "by {term}"))
-  var log = TextLog.restore(TextLog.new("").snapshot, entries, restarts: 1)
+  var log = TextLog.restore(TextLog.new("").snapshot, entries, first_index: 1, restarts: 1)
   log.commit(Position { index: compacted, term: log.term_at(compacted) else panic("it's held") })
   log.mark_applied(compacted)
   log.compact(compacted, "")

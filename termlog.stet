@@ -79,6 +79,7 @@ pub type LogError =
   | conflicts_with_committed
   | not_ready
   | not_applied
+  | wrong_first_index
 
 LogError is Shown {
   fn text(self) -> LogLine {
@@ -88,6 +89,7 @@ LogError is Shown {
       :conflicts_with_committed => "the sender's log conflicts with a committed entry"
       :not_ready => "an entry can't be applied until it's committed and saved"
       :not_applied => "an entry can't be compacted until it's applied"
+      :wrong_first_index => "the stored entries don't start just after the snapshot"
     }
   }
 }
@@ -184,15 +186,24 @@ pub fn TermLog.new(take state: State) -> TermLog<Command, State> {
 
 // Rebuilds a log from storage's snapshot and the entries that follow it, up to the first missing
 // index. The application starts in the snapshot's state, and the entries are uncommitted until a
-// leader says otherwise. Give a higher count of restarts each time, and no old notice will count.
+// leader says otherwise.
+//
+// `first_index` is where storage holds the first of the entries, and can be anything if there are
+// none. Give a higher count of restarts each time, and no old notice will count.
 pub fn TermLog.restore(
   take snapshot: Snapshot<State>,
   take entries: List<Entry<Command>>,
+  first_index: Int,
   restarts: RestartCount,
 ) -> TermLog<Command, State> fails LogError {
-  claim succeeds == can_follow(old snapshot.last, old entries)
-  claim (fails :out_of_indexes) == (old snapshot.last.index + old entries.size > Int.max_value())
-  claim if fails { fails :out_of_indexes | :term_decreases }
+  spec start = old snapshot.last
+  spec is_in_place = old entries.size == 0 or first_index == start.index + 1
+  spec overflows = start.index + old entries.size > Int.max_value()
+
+  claim succeeds == (is_in_place and can_follow(start, old entries))
+  claim (fails :wrong_first_index) == not is_in_place
+  claim (fails :out_of_indexes) == (is_in_place and overflows)
+  claim if fails { fails :wrong_first_index | :out_of_indexes | :term_decreases }
   claim if succeeds {
     identical(result.snapshot, old snapshot)
       and identical(result.entries, old entries)
@@ -201,6 +212,10 @@ pub fn TermLog.restore(
       and result.committed == result.snapshot.last.index
       and result.applied == result.committed
       and result.restarts() == restarts
+  }
+
+  if not entries.is_empty() and snapshot.last.index.checked_add(1) != first_index {
+    fail :wrong_first_index
   }
 
   check_run(snapshot.last, entries)

@@ -362,7 +362,8 @@ test "the last index can be used, and nothing can follow it" {
 }
 
 test "a restored log is saved, and replays its entries as they're committed again" {
-  var log = TextLog.restore(snapshot_at(5, 2), log_of([2, 3]).entries, restarts: 1)
+  stored = log_of([2, 3]).entries
+  var log = TextLog.restore(snapshot_at(5, 2), stored, first_index: 6, restarts: 1)
   expect log.last() == at(7, 3) and log.saved() == 7 and log.committed == 5 and log.applied == 5
   expect log.next_write() is none and log.next_to_apply() is none
   log.commit(at(7, 3))
@@ -378,7 +379,7 @@ fn write_first(edit log: TextLog, first: Entry<Text>, committed: Index = 0) -> W
 }
 
 fn restore_empty(restarts: RestartCount) -> TextLog {
-  TextLog.restore(snapshot_at(0, 0), [], restarts)
+  TextLog.restore(snapshot_at(0, 0), [], first_index: 1, restarts)
 }
 
 // This and the next hold even if the caller uses a count twice.
@@ -386,7 +387,7 @@ test "a notice from before a restart doesn't save the entries that replaced its 
   var lost = restore_empty(restarts: 1)
   stale = write_first(edit lost, entry(1, "a"))
 
-  var log = TextLog.restore(lost.snapshot, stale.entries, restarts: each(1, 2))
+  var log = TextLog.restore(lost.snapshot, stale.entries, first_index: 1, restarts: each(1, 2))
   _ = log.accept(batch_of(at(0, 0), List.filled(each(1, 3), Term(2))))
   write = write_of(edit log)
   expect not log.mark_saved(stale.id) and log.saved() == 0
@@ -397,7 +398,7 @@ test "a notice from before a restart doesn't save the entries that follow its ow
   var lost = restore_empty(restarts: 1)
   stale = write_first(edit lost, entry(1, "a"))
 
-  var log = TextLog.restore(lost.snapshot, stale.entries, restarts: each(1, 2))
+  var log = TextLog.restore(lost.snapshot, stale.entries, first_index: 1, restarts: each(1, 2))
   _ = log.accept(batch_of(at(1, 1), [1]))
   write = write_of(edit log)
   expect not log.mark_saved(stale.id) and log.saved() == 1
@@ -409,7 +410,7 @@ test "a notice from before a restart doesn't save an entry that has come back" {
   first = write_first(edit lost, entry(1, "a"))
   overwrite = write_first(edit lost, entry(2, "b"))
 
-  var log = TextLog.restore(lost.snapshot, overwrite.entries, restarts: 1)
+  var log = TextLog.restore(lost.snapshot, overwrite.entries, first_index: 1, restarts: 1)
   again = write_first(edit log, entry(1, "a"), committed: 1)
   expect not log.mark_saved(first.id) and log.saved() == 0 and log.next_to_apply() is none
   expect not log.mark_saved(overwrite.id)
@@ -438,13 +439,47 @@ test "no restored log has the count of a new one" {
   expect RestartCount.of(each(Int.min_value(), -1, 0)) is none
 }
 
+fn restore_at(last: Position, stored: [Entry<Text>], first_index: Int) -> TextLog {
+  TextLog.restore(snapshot_at(last.index, last.term), stored, first_index, restarts: 1)
+}
+
 test "entries that the snapshot stands for aren't restored" {
   stored = [entry(1, "a"), entry(1, "b"), entry(1, "c")]
-  expect TextLog.restore(snapshot_at(2, 1), stored, restarts: 1) fails _
+  expect restore_at(at(2, 1), stored, first_index: 1) fails :wrong_first_index
+  expect restore_at(at(2, 1), stored[1..], first_index: 2) fails :wrong_first_index
+
+  var log = restore_at(at(2, 1), stored[2..], first_index: 3)
+  expect log.last() == at(3, 1) and log.get(3) == entry(1, "c")
+  expect log.saved() == 3 and log.committed == 2 and log.applied == 2
+  expect log.next_write() is none
+}
+
+test "entries that start anywhere else aren't restored either" {
+  first_index = each(Int.min_value(), 0, 4, Int.max_value())
+  expect restore_at(at(2, 1), [entry(1, "d")], first_index) fails :wrong_first_index
+}
+
+test "with no entries, any first index will do" {
+  log = restore_at(at(2, 1), [], first_index: each(-1, 0, 3, 9))
+  expect log.last() == at(2, 1) and log.saved() == 2
+}
+
+test "the last index can be restored, and nothing after it" {
+  top = Int.max_value()
+  stored = [entry(1, "a"), entry(1, "b")]
+  expect restore_at(at(top - 1, 1), stored[..1], first_index: top).last() == at(top, 1)
+  expect restore_at(at(top - 1, 1), stored, first_index: top) fails :out_of_indexes
+  expect restore_at(at(top, 1), [], first_index: top).last() == at(top, 1)
+  expect restore_at(at(top, 1), stored[..1], first_index: top) fails :wrong_first_index
 }
 
 test "stored entries whose terms decrease aren't restored" {
-  expect TextLog.restore(snapshot_at(5, 2), log_of([1]).entries, restarts: 1) fails :term_decreases
+  expect restore_at(at(5, 2), log_of([1]).entries, first_index: 6) fails :term_decreases
+}
+
+test "a wrong first index is reported before terms that decrease" {
+  expect restore_at(at(2, 2), [entry(1, "c")], first_index: 3) fails :term_decreases
+  expect restore_at(at(2, 2), [entry(1, "c")], first_index: 1) fails :wrong_first_index
 }
 
 test "each error says what went wrong" {
@@ -454,5 +489,6 @@ test "each error says what went wrong" {
     "the sender's log conflicts with a committed entry",
     "an entry can't be applied until it's committed and saved",
     "an entry can't be compacted until it's applied",
+    "the stored entries don't start just after the snapshot",
   ]
 }

@@ -142,7 +142,9 @@ pub fn load(
     }
   }
 
-  TextLog.restore(snapshot, read_to_gap(stored, after), restarts)
+  entries = read_to_gap(stored, after)
+  first_index = if entries.is_empty() { 0 } else { after + 1 }
+  TextLog.restore(snapshot, entries, first_index, restarts)
 }
 
 fn read_to_gap(stored: Map<Int, Entry<Text>>, after: Index) -> List<Entry<Text>> {

@@ -60,10 +60,11 @@ pub fn FakeStorage.restart(edit self) -> TermLog<u64, History> {
 
 // The log that the next restart would begin with.
 pub fn FakeStorage.load(self) -> TermLog<u64, History> {
+  first_index = @snapshot.last.index + 1
   var entries = List<Entry<u64>>()
-  while @entries.get(@snapshot.last.index + entries.size + 1) is some(entry) { entries.push(entry) }
+  while @entries.get(first_index + entries.size) is some(entry) { entries.push(entry) }
 
   // In this order, no write leaves a gap, wherever it stops.
   expect @entries.all((index, _) => index <= @snapshot.last.index + entries.size)
-  TermLog.restore(@snapshot, entries, restarts: @restarts + 1)
+  TermLog.restore(@snapshot, entries, first_index, restarts: @restarts + 1)
 }
