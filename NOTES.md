@@ -1,15 +1,7 @@
 # Notes
 
 ## Open questions
-- **Who turns away a deposed leader?** SPEC.md gives a batch no sender, and the current term also
-  moves with votes, which a log never sees. So the caller drops batches from older terms. The log
-  can't tell by the entries, since a new leader may rightly send entries of an old term.
-- **May an entry be applied before it's saved here?** SPEC.md doesn't say. It may not, so that a
-  crash never leaves the application ahead of its log.
-- **What if only some of a write's entries were replaced?** Its whole notice is ignored. The rest
-  count as saved with the notice of the next write.
-- **Must compacting after every entry be cheap?** It's quadratic in the backlog, since `compact`
-  moves the entries that remain. To avoid that, the public field `entries` would become a method.
+None.
 
 ## Rules that always hold
 1. A committed entry is never replaced.
@@ -34,5 +26,7 @@
 - A batch or a snapshot that conflicts with a committed entry fails, and gets no hint, since only a
   deposed or faulty leader could send it.
 - A snapshot that's ignored because the log has its last entry still commits through there.
+- If only some of a write's entries were replaced, its whole notice is ignored. The rest count as
+  saved with the notice of the next write.
 - What's committed and applied isn't saved. After `restore`, both start at the snapshot.
 - A commit, an apply or a compaction that's already been overtaken is ignored.
