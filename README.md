@@ -139,4 +139,5 @@ tests/cluster.tests has three replicas that do all of this.
 
 Random calls are also compared with a plain model. Other costs are only measured, by the benchmark.
 
-That the count of writes fits an Int is checked at run time.
+That the count of writes fits an Int is checked at run time. So is that a count of restarts is at
+least 1, unless your call proves it. Either check panics if it fails.
