@@ -18,6 +18,11 @@ None.
 11. When each restart has a higher count, no notice from before a restart counts after it, whatever
     either log has done.
 12. A restored log has its first entry at the index where storage had it, or there's no log.
+13. A leader commits an entry only once a majority has saved an entry of the leader's own term, at
+    or after it.
+14. However replies are lost, repeated or reordered, a follower's acknowledged index never falls,
+    and never passes what it has saved of this leader's log.
+15. No follower has more than the window unanswered, and each catches up once messages get through.
 
 ## Other rules
 - A batch commits no further than its own last entry, whatever its sender has committed.
@@ -30,3 +35,19 @@ None.
   saved with the notice of the next write.
 - What's committed and applied isn't saved. After `restore`, both start at the snapshot.
 - A commit, an apply or a compaction that's already been overtaken is ignored.
+- A follower's next message is built from its place: at first the log's end when leading began, then
+  the end of the last message sent, or a refusal's hint.
+- A search sends one empty batch at a time, and any reply but a refusal ends it. It starts when
+  leading does, on a refusal, and on a retry, even if nothing was unanswered.
+- Outside a search, an empty batch only goes if the leader has committed further than its last
+  message said. A snapshot says that its own last entry is committed.
+- Nothing follows a snapshot until it's answered or given up on. A follower's first message, and its
+  first after a retry, is never the snapshot, but an empty batch after the snapshot's last entry.
+- A reply answers its own message and all earlier ones, and a refusal gives up on the later ones. A
+  reply to a message that's answered or given up on counts only for what it acknowledges.
+- A reply changes nothing, and so commits nothing, if it's for another term, names a message that was
+  never sent, or acknowledges past the log's end.
+- A refusal acknowledges nothing, whatever its `acknowledged` says.
+- A renewed reply acknowledges nothing if its outcome's entry has been replaced, even if that entry
+  has come back, or if the follower has restarted. Installing a snapshot replaces every uncommitted
+  entry, and compacting replaces none.
