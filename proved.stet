@@ -1,7 +1,8 @@
 // Laws about several calls, each written as a function that makes them. This file is only here for
 // its proofs, and the package's users can't import it.
 import ./termlog {
-  Batch, Entry, Index, Outcome, Position, RestartCount, Snapshot, Term, TermLog, Write, WriteId,
+  Batch, Entry, Index, Message, Outcome, Position, RestartCount, Snapshot, Term, TermLog, Write,
+  WriteId,
 }
 
 part laws/sending, laws/writes, laws/storage
@@ -45,6 +46,7 @@ pub type Call =
   | append(Term, Text)
   | accept(Batch<Text>)
   | install(Snapshot<Text>)
+  | receive(Message<Text, Text>)
   | commit(Position)
   | next_write
   | mark_saved(WriteId)
@@ -56,6 +58,7 @@ fn make(edit log: TextLog, call: Call) {
     :append(term, command) => _ = log.append(term, command)
     :accept(batch) => _ = log.accept(batch)
     :install(snapshot) => _ = log.install(snapshot)
+    :receive(message) => _ = log.receive(message)
     :commit(through) => log.commit(through)
     :next_write => _ = log.next_write()
     :mark_saved(id) => log.mark_saved(id)

@@ -7,6 +7,7 @@ pub module
 
 must only panic explicitly
 
+import json { Json }
 import ./saving
 
 // Entries are numbered from 1. Index 0 is the place before the first.
@@ -50,6 +51,24 @@ pub fn Outcome.position(self) -> Position {
     :appended(at) | :truncated(at) | :ignored(at) | :installed(at) | :refused(at) => at
   }
 }
+
+// Names one of a leader's messages. Followers are numbered from 0, and each one's messages from 1.
+pub data MessageId { term: Term, follower: Int, number: Int }
+
+pub type Body<Command: Owned, State: Owned> = batch(Batch<Command>) | snapshot(Snapshot<State>)
+
+// What a `Leader` sends, for a follower to pass to `receive`.
+pub data Message<Command: Owned, State: Owned> { id: MessageId, body: Body<Command, State> }
+
+pub data Reply {
+  to: MessageId,
+  outcome: Outcome,
+  // The follower has saved the leader's log through this index.
+  acknowledged: Index,
+}
+
+pub Message<C: Owned + Json, S: Owned + Json> is Json
+pub Reply is Json
 
 // Names one write of one log. A log with another count of restarts never takes it for its own. One
 // with the same count could, but only if a write of its own ends at the same entry, and has as many
@@ -126,7 +145,7 @@ pub type TermLog<Command: Owned, State: Owned> {
   }
 
   // Only a leader's snapshot takes the place of entries that haven't been applied.
-  claim every pub method except [install] {
+  claim every pub method except [install, receive] {
     @snapshot.last.index <= max(old @snapshot.last.index, @applied)
   }
 
@@ -151,7 +170,7 @@ pub type TermLog<Command: Owned, State: Owned> {
   }
 
   // Only a leader's batch or snapshot takes back what's saved, or voids a write's notice.
-  claim every pub method except [accept, install, mark_saved] {
+  claim every pub method except [accept, install, receive, mark_saved] {
     @keeps_saving(old self, (old self).last().index)
   }
 
@@ -456,6 +475,21 @@ pub fn TermLog.install(edit self, take snapshot: Snapshot<State>) -> Outcome fai
   @is_snapshot_new = true
   @committed = end.index
   :installed(end)
+}
+
+// Takes a leader's message, as `accept` or `install` does, and returns the reply to send back. The
+// caller has to drop messages from deposed leaders first.
+pub fn TermLog.receive(edit self, take message: Message<Command, State>) -> Reply fails LogError {
+  outcome = match take message.body {
+    :batch(batch) => @accept(batch)
+    :snapshot(snapshot) => @install(snapshot)
+  }
+
+  Reply { to: message.id, outcome, acknowledged: @saved_of(outcome) }
+}
+
+fn TermLog.saved_of(self, outcome: Outcome) -> Index {
+  if outcome is :refused(_) { 0 } else { min(outcome.position().index, @saved()) }
 }
 
 // Builds a leader's next batch for a follower, from the position in that follower's latest Outcome,
