@@ -30,6 +30,8 @@ pub type Progress {
   // The writes in flight, none of whose entries has been replaced.
   pending: Deque<Pending> = Deque(),
   pub readonly next_number: Int = 0,
+  // For each time that entries were replaced, the index of the last one that was kept.
+  pub readonly cuts: List<Int> = [],
 }
   claim 0 <= @saved <= @handed_out
   claim is_oldest_first(@pending)
@@ -106,6 +108,21 @@ pub fn Progress.forget_after(edit self, kept: Int) {
   @saved = min(@saved, kept)
   @handed_out = min(@handed_out, kept)
   drop_past(edit @pending, kept)
+  @cuts.push(kept)
+}
+
+// A point in the life of a log, after this many restarts and then this many replacements. An index
+// and a term can't show that an entry was never replaced, since it may have come back, or a
+// snapshot may now stand for the one that took its place.
+pub data Stamp { restarts: Int, cuts: Size }
+
+pub fn Progress.stamp(self) -> Stamp { Stamp { restarts: @restarts, cuts: @cuts.size } }
+
+// Whether there's been no restart since then, and no entry through this index has been replaced.
+pub fn Progress.has_kept(self, through: Int, since: Stamp) -> Bool {
+  since.restarts == @restarts
+    and since.cuts <= @cuts.size
+    and @cuts[since.cuts..].all(kept => kept >= through)
 }
 
 // Records that the next write will bring a snapshot in place of the entries through this index.

@@ -65,7 +65,11 @@ pub data Reply {
   outcome: Outcome,
   // The follower has saved the leader's log through this index.
   acknowledged: Index,
+  // Lets `renew` tell what has been replaced since. The leader doesn't look at it.
+  stamp: Stamp,
 }
+
+pub type Stamp = saving.Stamp
 
 pub Message<C: Owned + Json, S: Owned + Json> is Json
 pub Reply is Json
@@ -485,7 +489,15 @@ pub fn TermLog.receive(edit self, take message: Message<Command, State>) -> Repl
     :snapshot(snapshot) => @install(snapshot)
   }
 
-  Reply { to: message.id, outcome, acknowledged: @saved_of(outcome) }
+  Reply { to: message.id, outcome, acknowledged: @saved_of(outcome), stamp: @saving.stamp() }
+}
+
+// Brings one of this log's replies up to date after a save. It acknowledges nothing if the
+// outcome's entry has since been replaced, or if the reply is from before a restart.
+pub fn TermLog.renew(self, reply: Reply) -> Reply {
+  end = reply.outcome.position()
+  is_intact = @agrees_with(end) and @saving.has_kept(end.index, since: reply.stamp)
+  Reply { ..reply, acknowledged: if is_intact { @saved_of(reply.outcome) } else { 0 } }
 }
 
 fn TermLog.saved_of(self, outcome: Outcome) -> Index {

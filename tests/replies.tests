@@ -1,6 +1,6 @@
 // The follower's side: taking a message, and what its reply acknowledges.
-import termlog { Body, Message, MessageId, Snapshot }
-import ./logs { at, batch_of, log_of }
+import termlog { Body, Message, MessageId, Position, Reply, Snapshot, Term }
+import ./logs { TextLog, at, batch_of, log_of, save }
 
 const id = MessageId { term: 3, follower: 1, number: 7 }
 
@@ -41,4 +41,79 @@ test "a message that conflicts with a committed entry fails" {
   )
   expect log.receive(message_of(body)) fails :conflicts_with_committed
   expect log.last() == at(2, 1)
+}
+
+fn receive_batch(edit log: TextLog, after: Position, terms: [Term]) -> Reply {
+  log.receive(message_of(:batch(batch_of(after, terms))))
+}
+
+fn compact_all(edit log: TextLog) {
+  save(edit log)
+  log.commit(log.last())
+  log.mark_applied(log.committed)
+  log.compact(log.applied, "")
+}
+
+test "a renewed reply acknowledges what's now saved, up to its outcome" {
+  var log = log_of([1])
+  reply = receive_batch(edit log, at(1, 1), [3, 3])
+  expect log.renew(reply) == reply
+
+  _ = receive_batch(edit log, at(3, 3), [3])
+  save(edit log)
+  expect log.renew(reply) == Reply { ..reply, acknowledged: 3 }
+}
+
+test "a renewed refusal still acknowledges nothing" {
+  var log = log_of([1, 1])
+  reply = receive_batch(edit log, at(5, 3), [])
+  expect log.renew(reply).acknowledged == 0
+}
+
+test "a reply is renewed after its entry is compacted, or later ones are replaced" {
+  var log = log_of([])
+  reply = receive_batch(edit log, at(0, 0), [1])
+  for term in [2, 3] { _ = receive_batch(edit log, at(1, 1), [term]) }
+  compact_all(edit log)
+  expect log.renew(reply).acknowledged == 1
+}
+
+test "a renewed reply acknowledges nothing once its entry is replaced" {
+  var log = log_of([1])
+  reply = receive_batch(edit log, at(1, 1), [1])
+  _ = receive_batch(edit log, at(1, 1), [2, 2])
+  save(edit log)
+  expect log.renew(reply).acknowledged == 0
+
+  // The snapshot's position alone can't show that the entry is gone.
+  compact_all(edit log)
+  expect log.renew(reply).acknowledged == 0
+}
+
+// The leader of term 2 could still win again, so the leader of term 1 mustn't commit on this.
+test "nor does it count if that entry comes back" {
+  var log = log_of([])
+  reply = receive_batch(edit log, at(0, 0), [1])
+  for term in [2, 1] { _ = receive_batch(edit log, at(0, 0), [term]) }
+  save(edit log)
+  expect log.has(at(1, 1)) and log.renew(log.renew(reply)).acknowledged == 0
+}
+
+test "a leader's snapshot replaces the uncommitted entries" {
+  var log = log_of([])
+  committed = receive_batch(edit log, at(0, 0), [1])
+  uncommitted = receive_batch(edit log, at(1, 1), [1])
+  log.commit(at(1, 1))
+  installed = log.receive(message_of(:snapshot(Snapshot { last: at(5, 2), state: "" })))
+  save(edit log)
+  expect [committed, uncommitted, installed].map(reply => log.renew(reply).acknowledged)
+    == [1, 0, 5]
+}
+
+test "a reply from before a restart acknowledges nothing" {
+  var log = log_of([])
+  reply = receive_batch(edit log, at(0, 0), [1])
+  restored =
+    TextLog.restore(Snapshot { last: at(2, 2), state: "" }, [], first_index: 3, restarts: 1)
+  expect restored.renew(reply).acknowledged == 0
 }
