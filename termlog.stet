@@ -8,6 +8,7 @@ pub module
 must only panic explicitly
 
 import json { Json }
+import ./leading
 import ./saving
 
 // Entries are numbered from 1. Index 0 is the place before the first.
@@ -51,6 +52,12 @@ pub fn Outcome.position(self) -> Position {
     :appended(at) | :truncated(at) | :ignored(at) | :installed(at) | :refused(at) => at
   }
 }
+
+// Tracks a leader's followers, builds their messages, and commits what a majority has saved.
+pub type Leader = leading.Leader
+
+// The most entries in a batch, or the most messages unanswered.
+pub type Limit = leading.Limit
 
 // Names one of a leader's messages. Followers are numbered from 0, and each one's messages from 1.
 pub data MessageId { term: Term, follower: Int, number: Int }
@@ -679,7 +686,7 @@ fn check_run<Command: Owned>(start: Position, entries: [Entry<Command>]) fails L
 }
 
 // The position that's reached when these entries follow `start`.
-fn end_of<Command: Owned>(start: Position, entries: [Entry<Command>]) -> Position {
+internal fn end_of<Command: Owned>(start: Position, entries: [Entry<Command>]) -> Position {
   require entries.size <= Int.max_value() - start.index
 
   claim result.index - start.index == entries.size

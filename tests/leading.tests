@@ -1,0 +1,141 @@
+// The leader's side. A leads B and C, with 2 entries to a batch and a window of 2.
+import termlog { Leader, Message, MessageId, Reply, Snapshot, Term }
+import ./logs { TextLog, at, log_of, save }
+
+type TextMessage = Message<Text, Text>
+
+const to_b = 0
+const to_c = 1
+
+data Node { log: TextLog, leader: Leader }
+
+fn lead(take log: TextLog, term: Term, followers: Size = 2) -> Node {
+  Node { leader: Leader.new(log, term, followers, max_entries: 2, window: 2), log }
+}
+
+fn Node.append_and_save(edit self, count: Size) {
+  for _ in 0..count { _ = @log.append(@leader.term, "by {@leader.term}") }
+  save(edit @log)
+}
+
+fn Node.hear(edit self, reply: Reply) { @leader.take_reply(@log, reply) }
+
+fn describe(message: TextMessage) -> Text {
+  match message.body {
+    :snapshot(snapshot) => "snapshot {snapshot.last.index}:{snapshot.last.term}"
+    :batch(batch) => match batch.entries.size {
+      0 => "empty after {batch.after.index}:{batch.after.term}"
+      1 => "entry {batch.after.index + 1}"
+      size => "entries {batch.after.index + 1} to {batch.after.index + size}"
+    }
+  }
+}
+
+// Expects these messages and then no more, and returns them.
+fn Node.sends(edit self, follower: Int, expected: [Text]) -> ignorable List<TextMessage> {
+  var messages = List<TextMessage>()
+  while @leader.next_message(@log, follower) is some(message) { messages.push(message) }
+  expect messages.map(describe) == expected
+  messages
+}
+
+fn Node.sends_one(edit self, follower: Int, expected: Text) -> ignorable TextMessage {
+  @sends(follower, [expected])[0]
+}
+
+// The follower saves before its reply is made.
+fn answer(edit follower: TextLog, message: TextMessage) -> Reply {
+  reply = follower.receive(message)
+  save(edit follower)
+  follower.renew(reply)
+}
+
+// A leads in term 1 with 7 entries, and has sent B entries 1 to 4, in the two batches returned.
+fn start_streaming() -> (Node, TextLog, TextMessage, TextMessage) {
+  var a = lead(log_of([]), term: 1), b = log_of([])
+  a.append_and_save(7)
+  a.hear(answer(edit b, a.sends_one(to_b, "empty after 0:0")))
+  batches = a.sends(to_b, ["entries 1 to 2", "entries 3 to 4"])
+  (a, b, batches[0], batches[1])
+}
+
+fn Node.compact(edit self, through: Int) {
+  @log.commit(at(through, @leader.term))
+  @log.mark_applied(through)
+  @log.compact(through, "")
+}
+
+test "a term below the log's last can't lead" {
+  expect lead(log_of([1, 2, 2]), term: 1) fails :term_decreases
+  expect lead(log_of([1, 2, 2]), term: 2).leader.followers() == 2
+}
+
+test "a snapshot goes alone, and never straight after a retry" {
+  snapshot = Snapshot<Text> { last: at(5, 1), state: "five" }
+  var a = lead(TextLog.restore(snapshot, [], first_index: 6, restarts: 1), term: 2), b = log_of([])
+  a.append_and_save(1)
+  refusal = answer(edit b, a.sends_one(to_b, "empty after 5:1"))
+  expect refusal.outcome == :refused(at(0, 0))
+  a.hear(refusal)
+  a.sends_one(to_b, "snapshot 5:1")
+
+  a.leader.retry(to_b)
+  a.hear(answer(edit b, a.sends_one(to_b, "empty after 5:1")))
+  expect answer(edit b, a.sends_one(to_b, "snapshot 5:1")).outcome == :installed(at(5, 1))
+
+  a.leader.retry(to_b)
+  a.hear(answer(edit b, a.sends_one(to_b, "empty after 5:1")))
+  expect a.leader.acknowledged(to_b) == 5
+  a.sends_one(to_b, "entry 6")
+}
+
+test "a follower's first message isn't the snapshot either" {
+  var a = lead(log_of([]), term: 1)
+  a.append_and_save(3)
+  a.compact(3)
+  a.sends_one(to_c, "empty after 3:1")
+}
+
+test "a snapshot may follow a batch, whose reply doesn't answer it" {
+  var (a, b, p, q) = start_streaming()
+  a.compact(6)
+  a.sends(to_b, [])
+  a.hear(answer(edit b, p))
+  snapshot = a.sends_one(to_b, "snapshot 6:1")
+  a.hear(answer(edit b, q))
+  a.sends(to_b, [])
+  a.hear(answer(edit b, snapshot))
+  a.sends_one(to_b, "entry 7")
+}
+
+test "a retry searches from the last message's end, and old replies then only acknowledge" {
+  var (a, b, p, q) = start_streaming()
+  refusal = answer(edit b, q)
+  a.leader.retry(to_b)
+  a.hear(refusal)
+  a.sends_one(to_b, "empty after 4:1")
+  a.hear(answer(edit b, p))
+  expect a.leader.acknowledged(to_b) == 2 and a.leader.acknowledged(to_c) == 0
+  a.sends(to_b, [])
+}
+
+test "a reply changes nothing if it's for another term or no message, or acknowledges too much" {
+  var (a, b, p, _) = start_streaming()
+  reply = answer(edit b, p)
+  a.hear(
+    each(
+      Reply { ..reply, to: MessageId { ..reply.to, term: each(0, 2) } },
+      Reply { ..reply, to: MessageId { ..reply.to, follower: each(-1, to_c, 2) } },
+      Reply { ..reply, to: MessageId { ..reply.to, number: each(-1, 0, 4) } },
+      Reply { ..reply, acknowledged: 8 },
+    )
+  )
+  expect a.leader.acknowledged(to_b) == 0 and a.leader.acknowledged(to_c) == 0
+  a.sends(to_b, [])
+}
+
+test "a refusal acknowledges nothing, whatever it says" {
+  var (a, b, _, q) = start_streaming()
+  a.hear(Reply { ..answer(edit b, q), acknowledged: 4 })
+  expect a.leader.acknowledged(to_b) == 0
+}
