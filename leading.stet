@@ -117,15 +117,17 @@ fn Peer.start_search(edit self, phase: Phase) {
   @phase = phase
 }
 
-// Takes a follower's reply, however late or repeated. It changes nothing if it's for another term,
-// names a message that was never sent, or acknowledges past the log's end.
+// Takes a follower's reply, however late or repeated, and then does as `commit` does. It changes
+// nothing if it's for another term, names a message that was never sent, or acknowledges past the
+// log's end.
 pub fn Leader.take_reply<Command: Owned, State: Owned>(
   edit self,
-  log: TermLog<Command, State>,
+  edit log: TermLog<Command, State>,
   reply: Reply,
-) {
-  if not @has_sent(reply.to) or reply.acknowledged > log.last().index { return }
+) -> ignorable Bool {
+  if not @has_sent(reply.to) or reply.acknowledged > log.last().index { return false }
   @peers[reply.to.follower].take_reply(reply)
+  @commit(edit log)
 }
 
 fn Leader.has_sent(self, id: MessageId) -> Bool {
@@ -147,4 +149,20 @@ fn Peer.take_reply(edit self, reply: Reply) {
     // A search has only the one message, but a snapshot may have followed the one that's answered.
     if @settled == @sent { @phase = :streaming }
   }
+}
+
+// Commits through the highest index that more than half of the replicas have saved, if that entry
+// has this leader's term, and says whether that was news. Call it after the leader's own save.
+pub fn Leader.commit<Command: Owned, State: Owned>(
+  self,
+  edit log: TermLog<Command, State>,
+) -> ignorable Bool {
+  log.commit(Position { index: @saved_by_majority(log.saved()), term: @term })
+}
+
+fn Leader.saved_by_majority(self, own: Index) -> Index {
+  var saved = @peers.map(peer => peer.acknowledged)
+  saved.push(own)
+  saved.sort()
+  saved[(saved.size - 1) / 2]
 }

@@ -1,6 +1,6 @@
 // The leader's side. A leads B and C, with 2 entries to a batch and a window of 2.
 import termlog { Leader, Message, MessageId, Reply, Snapshot, Term }
-import ./logs { TextLog, at, log_of, save }
+import ./logs { TextLog, at, batch_of, log_of, save }
 
 type TextMessage = Message<Text, Text>
 
@@ -18,7 +18,7 @@ fn Node.append_and_save(edit self, count: Size) {
   save(edit @log)
 }
 
-fn Node.hear(edit self, reply: Reply) { @leader.take_reply(@log, reply) }
+fn Node.hear(edit self, reply: Reply) { @leader.take_reply(edit @log, reply) }
 
 fn describe(message: TextMessage) -> Text {
   match message.body {
@@ -131,6 +131,7 @@ test "a reply changes nothing if it's for another term or no message, or acknowl
     )
   )
   expect a.leader.acknowledged(to_b) == 0 and a.leader.acknowledged(to_c) == 0
+  expect a.log.committed == 0
   a.sends(to_b, [])
 }
 
@@ -138,4 +139,168 @@ test "a refusal acknowledges nothing, whatever it says" {
   var (a, b, _, q) = start_streaming()
   a.hear(Reply { ..answer(edit b, q), acknowledged: 4 })
   expect a.leader.acknowledged(to_b) == 0
+}
+
+test "a reply answers the earlier messages too, and the last commit is passed on" {
+  var (a, b, p, q) = start_streaming()
+  reply_to_p = answer(edit b, p)
+  a.hear(answer(edit b, q))
+  expect a.leader.acknowledged(to_b) == 4 and a.log.committed == 4
+  batches = a.sends(to_b, ["entries 5 to 6", "entry 7"])
+
+  a.hear(reply_to_p)
+  expect a.leader.acknowledged(to_b) == 4
+  a.sends(to_b, [])
+
+  for batch in batches { a.hear(answer(edit b, batch)) }
+  expect a.log.committed == 7
+  a.hear(answer(edit b, a.sends_one(to_b, "empty after 7:1")))
+  expect b.committed == 7
+  a.sends(to_b, [])
+}
+
+test "a batch that overtakes another starts a search, once" {
+  var (a, b, p, q) = start_streaming()
+  refusal = answer(edit b, q)
+  expect refusal.outcome == :refused(at(0, 0))
+  a.hear(refusal)
+  probe = a.sends_one(to_b, "empty after 0:0")
+
+  a.hear(answer(edit b, p))
+  expect a.leader.acknowledged(to_b) == 2 and a.log.committed == 2
+  a.sends(to_b, [])
+
+  a.hear(answer(edit b, probe))
+  a.sends(to_b, ["entries 1 to 2", "entries 3 to 4"])
+  a.hear(refusal)
+  a.sends(to_b, [])
+}
+
+test "what a follower took but never saved isn't committed, and is sent again" {
+  var (a, b, p, q) = start_streaming()
+  early = b.receive(p)
+  expect early.acknowledged == 0
+  a.hear(early)
+  save(edit b)
+  a.hear(b.renew(early))
+  expect a.log.committed == 2
+
+  reply_to_q = b.receive(q)
+  expect reply_to_q.acknowledged == 2
+  a.hear(reply_to_q)
+  batches = a.sends(to_b, ["entries 5 to 6", "entry 7"])
+
+  b = TextLog.restore(b.snapshot, b.entries[..2], first_index: 1, restarts: 1)
+  refusal = answer(edit b, batches[0])
+  expect refusal.outcome == :refused(at(2, 1))
+  a.hear(refusal)
+  a.hear(answer(edit b, a.sends_one(to_b, "empty after 2:1")))
+  a.sends(to_b, ["entries 3 to 4", "entries 5 to 6"])
+  expect a.log.committed == 2
+}
+
+test "an earlier term's entries are only committed along with one of the leader's own" {
+  var a = lead(log_of([1, 2, 2]), term: 4), b = log_of([1, 3, 3, 3, 3])
+  a.append_and_save(1)
+  refusal = answer(edit b, a.sends_one(to_b, "empty after 3:2"))
+  expect refusal.outcome == :refused(at(1, 1))
+  a.hear(refusal)
+  a.hear(answer(edit b, a.sends_one(to_b, "empty after 1:1")))
+  expect a.leader.acknowledged(to_b) == 1
+
+  batches = a.sends(to_b, ["entries 2 to 3", "entry 4"])
+  a.hear(answer(edit b, batches[0]))
+  expect a.leader.acknowledged(to_b) == 3 and a.log.committed == 0
+  a.hear(answer(edit b, batches[1]))
+  expect a.log.committed == 4
+}
+
+test "a silent follower gets one empty batch for each retry, and no snapshot" {
+  var a = lead(log_of([]), term: 1), b = log_of([])
+  a.sends_one(to_c, "empty after 0:0")
+  a.append_and_save(3)
+  a.hear(answer(edit b, a.sends_one(to_b, "empty after 0:0")))
+  for batch in a.sends(to_b, ["entries 1 to 2", "entry 3"]) { a.hear(answer(edit b, batch)) }
+  expect a.log.committed == 3
+  a.compact(3)
+  a.sends(to_c, [])
+
+  for _ in 0..2 {
+    a.leader.retry(to_c)
+    a.sends_one(to_c, "empty after 3:1")
+  }
+}
+
+// A leads in term 1, and has appended 1:1 without saving it.
+fn lead_with_unsaved_entry(followers: Size) -> Node {
+  var a = lead(log_of([]), term: 1, followers)
+  _ = a.log.append(1, "by 1")
+  a
+}
+
+// Sends A's only entry to an empty follower, and returns the reply that acknowledges it.
+fn Node.send_only_entry(edit self, follower: Int) -> Reply {
+  var log = log_of([])
+  @hear(answer(edit log, @sends_one(follower, "empty after 0:0")))
+  answer(edit log, @sends_one(follower, "entry 1"))
+}
+
+test "a leader with no followers commits what it has saved" {
+  var a = lead_with_unsaved_entry(followers: 0)
+  expect not a.leader.commit(edit a.log) and a.log.committed == 0
+  save(edit a.log)
+  expect a.leader.commit(edit a.log) and a.log.committed == 1
+}
+
+test "two followers can commit an entry that the leader hasn't saved" {
+  var a = lead_with_unsaved_entry(followers: 2)
+  a.hear(a.send_only_entry(to_b))
+  expect a.log.committed == 0
+  a.hear(a.send_only_entry(to_c))
+  expect a.log.committed == 1 and a.log.next_to_apply() is none
+}
+
+test "half isn't a majority, however often a reply arrives" {
+  var a = lead_with_unsaved_entry(followers: 3)
+  save(edit a.log)
+  reply = a.send_only_entry(to_b)
+  for _ in 0..3 { expect not a.leader.take_reply(edit a.log, reply) }
+  expect a.log.committed == 0
+  expect a.leader.take_reply(edit a.log, a.send_only_entry(to_c)) and a.log.committed == 1
+}
+
+test "a reply that changes nothing doesn't commit the leader's own save either" {
+  var a = lead_with_unsaved_entry(followers: 1)
+  reply = a.send_only_entry(to_b)
+  a.hear(reply)
+  save(edit a.log)
+  a.hear(Reply { ..reply, acknowledged: 2 })
+  expect a.log.committed == 0
+  a.hear(reply)
+  expect a.log.committed == 1
+}
+
+test "an entry that a later leader has replaced isn't acknowledged" {
+  var a = lead(log_of([]), term: 1), b = log_of([])
+  a.append_and_save(1)
+  a.hear(answer(edit b, a.sends_one(to_b, "empty after 0:0")))
+  reply = b.receive(a.sends_one(to_b, "entry 1"))
+  _ = b.accept(batch_of(at(0, 0), [2]))
+  save(edit b)
+  expect b.renew(reply).acknowledged == 0
+  a.hear(b.renew(reply))
+  expect a.log.committed == 0
+}
+
+test "a reply from the same leader's earlier term doesn't count" {
+  var a = lead(log_of([]), term: 1)
+  a.append_and_save(1)
+  delayed = a.send_only_entry(to_b)
+  expect delayed.acknowledged == 1
+
+  a = lead(a.log, term: 2)
+  probe = a.sends_one(to_b, "empty after 1:1")
+  a.hear(each(delayed, Reply { ..delayed, to: MessageId { ..probe.id, term: 1 } }))
+  expect a.leader.acknowledged(to_b) == 0
+  a.sends(to_b, [])
 }
