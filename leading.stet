@@ -33,6 +33,26 @@ pub type Leader {
   pub readonly window: Limit,
   peers: List<Peer>,
 }
+  // No follower has more than the window unanswered, or more than one message during a search.
+  claim every peer in @peers {
+    peer.unanswered() <= if peer.is_searching() { 1 } else { @window }
+  }
+
+  // A snapshot only holds things up while it's unanswered.
+  claim every peer in @peers { peer.phase != :snapshot_sent or peer.unanswered() > 0 }
+
+  claim every pub method {
+    identical(self, Leader { ..old self, peers: @peers }) and @peers.size == old @peers.size
+  }
+
+  // A follower's acknowledged index never falls, and only a reply raises it.
+  claim every pub method {
+    every follower, peer in @peers { peer.acknowledged >= (old @peers)[follower].acknowledged }
+  }
+
+  claim every pub method except [take_reply] {
+    every follower, peer in @peers { peer.acknowledged == (old @peers)[follower].acknowledged }
+  }
 
 // Starts leading, with followers that are numbered from 0. A batch has at most `max_entries`, and a
 // follower has at most `window` messages unanswered.
@@ -43,6 +63,21 @@ pub fn Leader.new<Command: Owned, State: Owned>(
   max_entries: Limit,
   window: Limit,
 ) -> Leader fails LogError {
+  claim fails == (term < log.last().term)
+  claim if fails { fails :term_decreases }
+  claim if succeeds {
+    result.term == term
+      and result.max_entries == max_entries
+      and result.window == window
+      and result.followers() == followers
+      and every peer in result.peers {
+        peer.place == log.last()
+          and peer.phase == :first_probe
+          and peer.sent == 0
+          and peer.acknowledged == 0
+      }
+  }
+
   if term < log.last().term { fail :term_decreases }
   Leader { term, max_entries, window, peers: List.filled(followers, Peer { place: log.last() }) }
 }
@@ -63,6 +98,47 @@ pub fn Leader.next_message<Command: Owned + Copy, State: Owned + Copy>(
   follower: Int,
 ) -> Message<Command, State>? {
   require 0 <= follower < @followers()
+
+  spec was = (old @peers)[follower]
+  spec start = log.last_possible_match(was.place)
+  spec has_news = start?.index != log.last().index or log.committed > was.told_committed
+
+  claim (result is not none) == match was.phase {
+    :first_probe | :searching => was.unanswered() == 0
+    :streaming => was.unanswered() < @window and has_news
+    :snapshot_sent => false
+  }
+
+  claim if result is none { identical(self, old self) } else { @only_changed(old self, follower) }
+
+  // Each message has a new number, and is unanswered until a reply or a retry says otherwise.
+  claim if result is some(message) {
+    message.id == MessageId { term: @term, follower, number: @peers[follower].sent }
+      and @peers[follower].sent == was.sent + 1
+      and @peers[follower].settled == was.settled
+  }
+
+  claim if result?.body is some(:batch(batch)) {
+    from = batch.after.index - log.snapshot.last.index
+    count = if was.is_searching() { 0 } else { @max_entries }
+    batch.after == (start else log.snapshot.last)
+      and (start is not none or was.phase == :first_probe)
+      and identical(batch.entries, log.entries[from..min(from + count, log.entries.size)])
+      and batch.committed == log.committed
+      and log.has(@peers[follower].place)
+      and @peers[follower].place.index == batch.after.index + batch.entries.size
+      and @peers[follower].told_committed == batch.committed
+      and @peers[follower].phase == was.phase
+  }
+
+  claim if result?.body is some(:snapshot(snapshot)) {
+    start is none
+      and was.phase != :first_probe
+      and identical(snapshot, log.snapshot)
+      and @peers[follower].place == snapshot.last
+      and @peers[follower].told_committed == snapshot.last.index
+      and @peers[follower].phase == :snapshot_sent
+  }
 
   edit peer = @peers[follower]
   body = try peer.next_body(log, @max_entries, @window)
@@ -90,6 +166,10 @@ fn Peer.next_body<Command: Owned + Copy, State: Owned + Copy>(
 }
 
 fn Peer.note_sent<Command: Owned, State: Owned>(edit self, body: Body<Command, State>) {
+  proved require if body is :batch(batch) {
+    batch.after.index + batch.entries.size <= Int.max_value()
+  }
+
   @sent += 1
   match body {
     :batch(batch) => {
@@ -109,6 +189,11 @@ fn Peer.note_sent<Command: Owned, State: Owned>(edit self, body: Body<Command, S
 pub fn Leader.retry(edit self, follower: Int) {
   require 0 <= follower < @followers()
 
+  spec was = (old @peers)[follower]
+
+  claim @peers[follower] == Peer { ..was, phase: :first_probe, settled: was.sent }
+  claim @only_changed(old self, follower)
+
   @peers[follower].start_search(:first_probe)
 }
 
@@ -125,6 +210,32 @@ pub fn Leader.take_reply<Command: Owned, State: Owned>(
   edit log: TermLog<Command, State>,
   reply: Reply,
 ) -> ignorable Bool {
+  spec follower = reply.to.follower
+  spec counts = reply.to.term == old @term
+    and 0 <= follower < old @peers.size
+    and 1 <= reply.to.number <= (old @peers)[follower].sent
+    and reply.acknowledged <= (old log).last().index
+
+  claim if not counts { identical(self, old self) and identical(log, old log) }
+  claim if counts {
+    @only_changed(old self, follower) and @has_committed_by_majority(log, old log)
+  }
+
+  claim result == (log.committed > old log.committed)
+  claim if counts {
+    was = (old @peers)[follower]
+    acknowledged = max(was.acknowledged, reply.acknowledged)
+    @peers[follower] == match reply.outcome {
+      :refused(_) if reply.to.number <= was.settled => was
+      :refused(hint) => Peer { ..was, place: hint, phase: :searching, settled: was.sent }
+      _ if reply.to.number <= was.settled => Peer { ..was, acknowledged }
+      _ if was.phase == :snapshot_sent and reply.to.number < was.sent => {
+        Peer { ..was, acknowledged, settled: reply.to.number }
+      }
+      _ => Peer { ..was, acknowledged, settled: reply.to.number, phase: :streaming }
+    }
+  }
+
   if not @has_sent(reply.to) or reply.acknowledged > log.last().index { return false }
   @peers[reply.to.follower].take_reply(reply)
   @commit(edit log)
@@ -157,12 +268,80 @@ pub fn Leader.commit<Command: Owned, State: Owned>(
   self,
   edit log: TermLog<Command, State>,
 ) -> ignorable Bool {
+  claim @has_committed_by_majority(log, old log)
+  claim result == (log.committed > old log.committed)
+
   log.commit(Position { index: @saved_by_majority(log.saved()), term: @term })
 }
 
 fn Leader.saved_by_majority(self, own: Index) -> Index {
+  claim every index: Int { @is_saved_by_majority(index, own) == (index <= result) }
+
   var saved = @peers.map(peer => peer.acknowledged)
   saved.push(own)
+  spec unsorted = saved
   saved.sort()
-  saved[(saved.size - 1) / 2]
+  middle = (saved.size - 1) / 2
+  prove every index: Int {
+    @is_saved_by_majority(index, own) == (index <= saved[middle])
+  } by {
+    count_from_sorted(saved, middle, index)
+    prove saved.count(each => each >= index) == unsorted.count(each => each >= index)
+    prove unsorted.count(each => each >= index)
+      == @peers.count(peer => peer.acknowledged >= index) + Int(own >= index)
+  }
+
+  saved[middle]
+}
+
+// An item of a sorted list reaches a bound just when as many items do as there are from it on.
+proof fn count_from_sorted(sorted: [Int], at: Int, bound: Int) {
+  require 0 <= at < sorted.size
+  require every later in 0..sorted.size {
+    every earlier in 0..later { sorted[earlier] <= sorted[later] }
+  }
+
+  claim (sorted.count(each => each >= bound) >= sorted.size - at) == (sorted[at] >= bound)
+
+  if sorted[at] >= bound {
+    count_join(sorted[..at], sorted[at..], each => each >= bound)
+    prove sorted[at..].count(each => each >= bound) == sorted.size - at
+  } else {
+    count_join(sorted[..at + 1], sorted[at + 1..], each => each >= bound)
+    prove sorted[..at + 1].count(each => each >= bound) == 0
+  }
+}
+
+// The claims above are written in these terms.
+
+spec fn Peer.unanswered(self) -> Int { @sent - @settled }
+
+spec fn Peer.is_searching(self) -> Bool { @phase is :first_probe | :searching }
+
+spec fn Leader.only_changed(self, before: Leader, follower: Int) -> Bool {
+  @peers.size == before.peers.size
+    and every other, peer in @peers { other == follower or peer == before.peers[other] }
+}
+
+// More than half of the replicas have saved this far, if the leader has saved through `own`.
+pub spec fn Leader.is_saved_by_majority(self, index: Int, own: Int) -> Bool {
+  2 * (@peers.count(peer => peer.acknowledged >= index) + Int(own >= index)) > @peers.size + 1
+}
+
+// Any new commit ends at an entry of this leader's term that a majority has saved. The highest
+// index that a majority has saved is committed if it has that term, and nothing else has changed.
+pub spec fn Leader.has_committed_by_majority<Command: Owned, State: Owned>(
+  self,
+  log: TermLog<Command, State>,
+  before: TermLog<Command, State>,
+) -> Bool {
+  log.only_commits(before)
+    and (log.committed == before.committed
+      or (log.term_at(log.committed) == @term
+        and @is_saved_by_majority(log.committed, log.saved())))
+    and every index in log.committed + 1..=log.last().index {
+      log.term_at(index) != @term
+        or not @is_saved_by_majority(index, log.saved())
+        or @is_saved_by_majority(index + 1, log.saved())
+    }
 }

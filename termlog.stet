@@ -755,6 +755,11 @@ pub spec fn TermLog.owes_changes_since(self, written: TermLog<Command, State>) -
     and (not @owes_nothing() or @entries.size == written.entries.size)
 }
 
+// The log is as it was, except that it may have committed further.
+pub spec fn TermLog.only_commits(self, before: TermLog<Command, State>) -> Bool {
+  @committed >= before.committed and identical(self, TermLog { ..before, committed: @committed })
+}
+
 // All of the log has been handed to storage.
 pub spec fn TermLog.owes_nothing(self) -> Bool {
   @saving.handed_out == @snapshot.last.index + @entries.size and not @is_snapshot_new
