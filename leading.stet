@@ -141,13 +141,12 @@ pub fn Leader.next_message<Command: Owned + Copy, State: Owned + Copy>(
   }
 
   edit peer = @peers[follower]
-  body = try peer.next_body(log, @max_entries, @window)
-  peer.note_sent(body)
+  body = try peer.send(log, @max_entries, @window)
   Message { id: MessageId { term: @term, follower, number: peer.sent }, body }
 }
 
-fn Peer.next_body<Command: Owned + Copy, State: Owned + Copy>(
-  self,
+fn Peer.send<Command: Owned + Copy, State: Owned + Copy>(
+  edit self,
   log: TermLog<Command, State>,
   max_entries: Limit,
   window: Limit,
@@ -158,30 +157,34 @@ fn Peer.next_body<Command: Owned + Copy, State: Owned + Copy>(
   count = if is_streaming { min(max_entries, log.entries.size) } else { 0 }
   if log.batch_for(@place, count) is some(batch) {
     is_news = not batch.entries.is_empty() or batch.committed > @told_committed
-    return if is_streaming and not is_news { none } else { :batch(batch) }
+    if is_streaming and not is_news { return none }
+    @note_sent(end_of(batch), batch.committed)
+    return :batch(batch)
   }
 
-  if @phase != :first_probe { return :snapshot(log.snapshot) }
-  :batch(Batch { after: log.snapshot.last, entries: [], committed: log.committed })
+  start = log.snapshot.last
+  if @phase == :first_probe {
+    @note_sent(start, log.committed)
+    return :batch(Batch { after: start, entries: [], committed: log.committed })
+  }
+
+  @note_sent(start, committed: start.index)
+  @phase = :snapshot_sent
+  :snapshot(log.snapshot)
 }
 
-fn Peer.note_sent<Command: Owned, State: Owned>(edit self, body: Body<Command, State>) {
-  proved require if body is :batch(batch) {
-    batch.after.index + batch.entries.size <= Int.max_value()
-  }
+fn end_of<Command: Owned>(batch: Batch<Command>) -> Position {
+  // This is only proved for this project's types, so the sum is checked too.
+  proved require batch.after.index + batch.entries.size <= Int.max_value()
 
+  index = batch.after.index.checked_add(batch.entries.size) else panic("the log has these entries")
+  Position { index, term: batch.entries.last()?.term else batch.after.term }
+}
+
+fn Peer.note_sent(edit self, end: Position, committed: Index) {
   @sent += 1
-  match body {
-    :batch(batch) => {
-      @place = termlog.end_of(batch.after, batch.entries)
-      @told_committed = batch.committed
-    }
-    :snapshot(snapshot) => {
-      @place = snapshot.last
-      @told_committed = snapshot.last.index
-      @phase = :snapshot_sent
-    }
-  }
+  @place = end
+  @told_committed = committed
 }
 
 // Says that this follower has been silent too long. That gives up on its unanswered messages, and

@@ -1,11 +1,11 @@
 // Laws about several calls, each written as a function that makes them. This file is only here for
 // its proofs, and the package's users can't import it.
 import ./termlog {
-  Batch, Entry, Index, Message, Outcome, Position, RestartCount, Snapshot, Term, TermLog, Write,
-  WriteId,
+  Batch, Entry, Index, Leader, LogError, Message, Outcome, Position, Reply, RestartCount, Snapshot,
+  Term, TermLog, Write, WriteId,
 }
 
-part laws/sending, laws/writes, laws/storage
+part laws/sending, laws/replying, laws/writes, laws/storage
 
 pub type TextLog = TermLog<Text, Text>
 

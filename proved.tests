@@ -81,3 +81,22 @@ test "the proof's follower catches up, whatever either side has compacted" {
   expect heard == leader.last()
   expect follower.entries == history.entries[follower.snapshot.last.index..]
 }
+
+test "the proof's leader gets replies, which can be renewed after other calls" {
+  history = log_of([1, 3, 3])
+  var log = log_of([1, 3, 3], compacted: each(0, 2)), follower = log_of([1, 2])
+  var leader = Leader.new(log, term: 3, followers: 1, max_entries: 2, window: 1)
+  while deliver(history, edit leader, log, 0, edit follower) is some(reply) {
+    claim is_copy_through(log, history, 3) and may_follow(follower, history)
+
+    notices = if follower.next_write() is some(write) {
+      [Call.mark_saved(write.id)]
+    } else {
+      List<Call>()
+    }
+
+    leader.take_reply(edit log, renew_late(edit follower, reply, notices))
+  }
+
+  expect leader.acknowledged(0) == 3 and log.committed == 3 and follower.committed == 3
+}

@@ -196,6 +196,26 @@ pub type TermLog<Command: Owned, State: Owned> {
       and @shares_entries(old self, @saving.handed_out)
   }
 
+  // A reply can only be renewed for as long as none of the entries up to its outcome is replaced.
+  claim every pub method {
+    every stamp: Stamp {
+      every through in 0..=(old self).last().index {
+        if (old self).has_stamped(stamp) and @has_kept(through, stamp) {
+          (old self).has_kept(through, stamp) and @keeps(old self, through)
+        }
+      }
+    }
+  }
+
+  claim every pub method {
+    every stamp: Stamp {
+      if (old self).has_stamped(stamp) { @has_stamped(stamp) }
+    }
+  }
+
+  // Only a leader's batch or snapshot counts as replacing entries.
+  claim every pub method except [accept, install, receive] { @saving.cuts == old @saving.cuts }
+
   // A log keeps the count of restarts that it was made with.
   claim every pub method { @restarts() == (old self).restarts() }
 
@@ -379,6 +399,11 @@ pub fn TermLog.accept(edit self, take batch: Batch<Command>) -> Outcome fails Lo
     if was.matches(sent, through) { @keeps_saving(was, through) }
   }
 
+  // Its replies can still be renewed, too.
+  claim every through: Int {
+    if was.matches(sent, through) { @keeps_replies(was, through) }
+  }
+
   check_run(batch.after, batch.entries)
   if not @agrees_with(batch.after) { return :refused(@hint_for(batch.after)) }
 
@@ -471,6 +496,7 @@ pub fn TermLog.install(edit self, take snapshot: Snapshot<State>) -> Outcome fai
   }
 
   claim @keeps_saving(was, was.committed)
+  claim every through in 0..=was.committed { @keeps_replies(was, through) }
 
   end = snapshot.last
   if @agrees_with(end) {
@@ -491,6 +517,15 @@ pub fn TermLog.install(edit self, take snapshot: Snapshot<State>) -> Outcome fai
 // Takes a leader's message, as `accept` or `install` does, and returns the reply to send back. The
 // caller has to drop messages from deposed leaders first.
 pub fn TermLog.receive(edit self, take message: Message<Command, State>) -> Reply fails LogError {
+  claim if fails or result.outcome is :refused(_) { identical(self, old self) }
+  claim if old message.body is :batch(_) { identical(@snapshot, old @snapshot) }
+  claim if succeeds {
+    result.to == old message.id
+      and result.acknowledged == @may_acknowledge(result.outcome)
+      and @has_stamped(result.stamp)
+      and @renew(result) == result
+  }
+
   outcome = match take message.body {
     :batch(batch) => @accept(batch)
     :snapshot(snapshot) => @install(snapshot)
@@ -502,6 +537,16 @@ pub fn TermLog.receive(edit self, take message: Message<Command, State>) -> Repl
 // Brings one of this log's replies up to date after a save. It acknowledges nothing if the
 // outcome's entry has since been replaced, or if the reply is from before a restart.
 pub fn TermLog.renew(self, reply: Reply) -> Reply {
+  spec at = reply.outcome.position()
+
+  claim result == Reply { ..reply, acknowledged: result.acknowledged }
+  claim result.acknowledged
+    == if @holds(at.index, at.term) and @has_kept(at.index, reply.stamp) {
+      @may_acknowledge(reply.outcome)
+    } else {
+      0
+    }
+
   end = reply.outcome.position()
   is_intact = @agrees_with(end) and @saving.has_kept(end.index, since: reply.stamp)
   Reply { ..reply, acknowledged: if is_intact { @saved_of(reply.outcome) } else { 0 } }
@@ -686,7 +731,7 @@ fn check_run<Command: Owned>(start: Position, entries: [Entry<Command>]) fails L
 }
 
 // The position that's reached when these entries follow `start`.
-internal fn end_of<Command: Owned>(start: Position, entries: [Entry<Command>]) -> Position {
+fn end_of<Command: Owned>(start: Position, entries: [Entry<Command>]) -> Position {
   require entries.size <= Int.max_value() - start.index
 
   claim result.index - start.index == entries.size
@@ -771,6 +816,31 @@ pub spec fn TermLog.has_issued(self, id: WriteId) -> Bool { id.number < @saving.
 
 // Whether a notice of this write would count.
 pub spec fn TermLog.awaits(self, id: WriteId) -> Bool { @saving.awaits(id) }
+
+// The lower of the outcome's index and what's saved, or nothing for a refusal.
+pub spec fn TermLog.may_acknowledge(self, outcome: Outcome) -> Int {
+  match outcome {
+    :refused(_) => 0
+    :appended(at) | :truncated(at) | :ignored(at) | :installed(at) => min(at.index, @saving.saved)
+  }
+}
+
+pub spec fn TermLog.has_stamped(self, stamp: Stamp) -> Bool {
+  stamp.restarts == @restarts() and stamp.cuts <= @saving.cuts.size
+}
+
+// Since this log made the stamp, it has recorded no replacement of an entry through this index.
+pub spec fn TermLog.has_kept(self, through: Int, since: Stamp) -> Bool {
+  @has_stamped(since)
+    and every cut in since.cuts..@saving.cuts.size { @saving.cuts[cut] >= through }
+}
+
+// Each reply whose outcome is at this index, and could be renewed, still can.
+pub spec fn TermLog.keeps_replies(self, before: TermLog<Command, State>, through: Int) -> Bool {
+  every stamp: Stamp {
+    if before.has_kept(through, stamp) { @has_kept(through, stamp) }
+  }
+}
 
 // Through this index, what was saved still is, and each notice that was awaited still is.
 pub spec fn TermLog.keeps_saving(self, before: TermLog<Command, State>, through: Int) -> Bool {
