@@ -1,5 +1,5 @@
 // Times each job on a log of ten million entries.
-import termlog { Position, TermLog, WriteId }
+import termlog { Leader, Position, Reply, TermLog, WriteId }
 
 const entry_count = 10_000_000
 const term_length = 1000
@@ -48,8 +48,31 @@ fn save_with_all_writes_in_flight() -> Int {
   log.saved()
 }
 
-fn apply_and_compact(edit log: CounterLog, step: Size) -> Int {
+fn save(edit log: CounterLog) {
   if log.next_write() is some(write) { log.mark_saved(write.id) }
+}
+
+// Fills two empty followers. Each takes a window of messages, saves, and then replies to them all.
+fn lead(take log: CounterLog, max_entries: Int, window: Int) -> Int {
+  var leader = Leader.new(log, log.last().term, followers: 2, max_entries, window)
+  var followers = List.filled(2, CounterLog.new(0))
+  while followers.any(follower => follower.committed < log.last().index) {
+    for number, edit follower in followers {
+      var replies = List<Reply>()
+      while leader.next_message(log, number) is some(message) {
+        replies.push(follower.receive(message))
+      }
+
+      save(edit follower)
+      for reply in replies { leader.take_reply(edit log, follower.renew(reply)) }
+    }
+  }
+
+  log.committed
+}
+
+fn apply_and_compact(edit log: CounterLog, step: Size) -> Int {
+  save(edit log)
   log.commit(log.last())
   var total = 0
   while log.next_to_apply() is some(:run(ready)) {
@@ -68,6 +91,8 @@ fn main() {
   time("refusals to find the divergence", () => count_refusals(leader, edit follower))
   time("entries replaced, in batches of 100", () => send_all(leader, edit follower, 100))
   time("entries repeated, one to a batch", () => send_all(leader, edit follower, 1))
+  time("entries led to two followers, in batches of 100", () => lead(leader, 100, window: 100))
+  time("entries led to two followers, one to a batch", () => lead(leader, 1, window: 100))
   time("writes in flight, and then saved", () => save_with_all_writes_in_flight())
   time(
     "entries applied, with ten snapshots",

@@ -304,3 +304,38 @@ test "a reply from the same leader's earlier term doesn't count" {
   expect a.leader.acknowledged(to_b) == 0
   a.sends(to_b, [])
 }
+
+// Counts the round trips until an empty follower has acknowledged a new leader's 10,000 entries.
+fn count_round_trips(max_entries: Int, window: Int) -> Int {
+  var log = log_of([]), b = log_of([]), trips = 0
+  var leader = Leader.new(log, term: 1, followers: 1, max_entries, window)
+  for _ in 0..10_000 { _ = log.append(1, "") }
+  while leader.acknowledged(to_b) < 10_000 {
+    var replies = List<Reply>()
+    while leader.next_message(log, to_b) is some(message) { replies.push(answer(edit b, message)) }
+    for reply in replies { leader.take_reply(edit log, reply) }
+    trips += 1
+  }
+
+  trips
+}
+
+test count_round_trips {
+  100, 1             => 101
+  100, 10            => 11
+  100, 100           => 2
+  1, Int.max_value() => 2
+  Int.max_value(), 1 => 2
+}
+
+test "the last index can be sent, acknowledged and committed" {
+  top = Int.max_value()
+  start =
+    TextLog.restore(Snapshot { last: at(top - 1, 1), state: "" }, [], first_index: 0, restarts: 1)
+  var a = lead(start, term: 2), b = start
+  a.append_and_save(1)
+  a.hear(answer(edit b, a.sends_one(to_b, "empty after {top - 1}:1")))
+  a.hear(answer(edit b, a.sends_one(to_b, "entry {top}")))
+  a.hear(answer(edit b, a.sends_one(to_b, "empty after {top}:2")))
+  expect a.log.committed == top and b.committed == top
+}
