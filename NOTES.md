@@ -45,8 +45,8 @@ None.
   first after a retry, is never the snapshot, but an empty batch after the snapshot's last entry.
 - A reply answers its own message and all earlier ones, and a refusal gives up on the later ones. A
   reply to a message that's answered or given up on counts only for what it acknowledges.
-- A reply changes nothing, and so commits nothing, if it's for another term, names a message that was
-  never sent, or acknowledges past the log's end.
+- A reply changes nothing, and so commits nothing, if it's for another term, names a message that
+  was never sent, or acknowledges past the log's end.
 - A refusal acknowledges nothing, whatever its `acknowledged` says.
 - A renewed reply acknowledges nothing if its outcome's entry has been replaced, even if that entry
   has come back, or if the follower has restarted. Installing a snapshot replaces every uncommitted

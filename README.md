@@ -2,42 +2,77 @@
 The log of a replicated system such as Raft, as a Stet package. Each entry carries its term, the
 numbered reign of the leader who wrote it. The log finds where another copy diverges, replaces only
 the uncommitted entries that conflict, tracks what's saved, committed and applied, and replaces old
-entries with a snapshot. It's a plain value: elections, the network and storage are yours.
+entries with a snapshot. A `Leader` streams it to followers, and commits what a majority has saved.
+Both are plain values: elections, timers, the network and storage are yours.
 
 Add it with `stet add DIR you/termlog`, where DIR is this folder.
 
 ```stet
-import you/termlog { TermLog }
+import you/termlog { Leader, TermLog }
+
+// The types are those of your commands, and of the state that a snapshot holds.
+type MyLog = TermLog<Text, Text>
+
+fn save(edit log: MyLog) {
+  write = log.next_write() else return
+
+  // Make the write durable here, before you give notice.
+  log.mark_saved(write.id)
+}
 
 fn main() {
-  // The types are those of your commands, and of the state that a snapshot holds.
-  var leader = TermLog<Text, Text>.new(""), follower = TermLog<Text, Text>.new("")
-  _ = follower.append(1, "never committed")
-  _ = leader.append(2, "x = 1")
+  var log = MyLog.new(""), followers = [MyLog.new(""), MyLog.new("")]
+  var leader = Leader.new(log, term: 1, followers: 2, max_entries: 100, window: 16)
+  _ = log.append(leader.term, "x = 1")
+  save(edit log)
+  leader.commit(edit log)  // Its own save may be the one that makes a majority.
 
-  var position = leader.last()
-  loop {
-    outcome = match leader.batch_for(position, max_entries: 100) {
-      some(batch) => follower.accept(batch)
-      none => follower.install(leader.snapshot)
+  for number, edit follower in followers {
+    while leader.next_message(log, number) is some(message) {
+      // Over a network, drop the message if you know of a later term than `message.id.term`.
+      reply = follower.receive(message)
+      save(edit follower)
+      leader.take_reply(edit log, follower.renew(reply))
     }
-
-    if follower.next_write() is some(write) {
-      // Make the write durable here, before the leader hears the outcome.
-      follower.mark_saved(write.id)
-    }
-
-    position = outcome.position()
-    if position == leader.last() { break }
   }
 
-  Console.print(follower.entries[0].command)  // This prints x = 1.
+  Console.print("{log.committed} {followers[1].entries[0].command}")  // This prints 1 x = 1.
 }
 ```
 
-demo/main.stet also commits, applies and compacts. Run it with `stet run demo/main.stet`.
+## Leading and following
+| Call | What it does |
+|-|-|
+| `Leader.new(log, term, followers, max_entries, window)` | Starts leading. Followers are numbered from 0, and each may have `window` messages unanswered. |
+| `leader.next_message(log, follower)` | Returns a batch or the snapshot to send now, or none. |
+| `log.receive(message)` | Hands a message to a follower's log, and returns the reply. |
+| `log.renew(reply)` | Brings a reply up to date after a save. |
+| `leader.take_reply(edit log, reply)` | Takes a reply, however late or repeated, and commits what it can. |
+| `leader.commit(edit log)` | Commits what a majority has saved, if that ends in the leader's own term. |
+| `leader.retry(follower)` | Gives up on a silent follower's unanswered messages, and searches again. |
+| `acknowledged(follower)`, `term`, `followers()`, `max_entries`, `window` | Read the leader. |
 
-## Calls
+The leader first searches, with one empty batch at a time, for an entry that the follower shares.
+It then streams batches without waiting, up to the window. So with a window of 100, 10,000 entries
+at 100 to a batch take two round trips. A refusal starts another search. The snapshot only goes
+to a follower that has replied since leading began and since its last retry, and nothing follows it
+until it's answered or given up on.
+
+`Message` and `Reply` work with `json.encode` and `json.decode`, alone or inside a type of yours.
+
+- **Ask for messages until you get none,** after each append, commit, reply and retry.
+- **Call `leader.commit` after the leader's own save.**
+- **Renew a follower's reply after each save,** and send it again. It may reply before it saves, and
+  only needs to keep its reply to the term's highest `message.id.number`.
+- **Keep the timers.** Call `retry` when a follower has been silent too long, even if it has
+  answered everything. That's your heartbeat, and it makes up for a renewed reply that was lost.
+- **Hold the elections,** and make one `Leader` for each term that you win. Append an entry of that
+  term, since earlier ones are only committed along with it.
+- **On learning of a later term, stop leading, and stop renewing** replies to the old leader.
+- **Turn away a deposed leader** before its message reaches `receive`.
+- **Handle changes of membership.** A `Leader` has the same followers for all of its term.
+
+## The log's calls
 | Call | What it does |
 |-|-|
 | `new(state)`, `restore(snapshot, entries, first_index, restarts)` | Starts empty, with a snapshot at index 0, or from what storage holds. |
@@ -56,13 +91,16 @@ A call's time is in proportion to the entries that it takes, returns or drops, p
 search. `mark_saved` also takes a step for each write that it finishes. `compact` moves the entries
 that remain, so with a long backlog, call it every few thousand entries and not after each one.
 Batches and writes hold copies, so wrap a large command or state in `Frozen`. In bench/main.stet,
-replacing ten million small entries takes about 40 ms.
+replacing ten million small entries takes about 40 ms, and leading two followers through them, at
+100 to a batch, takes about 200 ms.
+
+`take_reply` and `leader.commit` sort one index for each replica. `renew` takes a step for each time
+that entries were replaced since the reply was made. For that, the log keeps one Int for each
+truncation or installed snapshot, until it restarts.
 
 ## Your part
-- **Drop messages from deposed leaders** before they reach `accept` or `install`. The log doesn't
-  know the current term, and would let them replace uncommitted entries.
-- **Acknowledge no more than `saved()`.** Either save before you answer, or send the lower of that
-  and the outcome's index. A refusal acknowledges nothing.
+- **Drop messages from deposed leaders** before they reach `receive`, `accept` or `install`. The log
+  doesn't know the current term, and would let them replace uncommitted entries.
 - **Do every write, in order,** and its steps in the order that `Write` gives. Notices may come
   late, twice or out of order, but never before the write is durable.
 - **On a restart, drop the old log's unfinished writes.** Its notices may still come.
@@ -82,11 +120,28 @@ replacing ten million small entries takes about 40 ms.
 - **Start a restored application from `snapshot.state`.** `next_to_apply` won't ask you to load it.
 - **Win a new term before you lead again after a restart.** Followers may have entries of the old
   term that you never saved, and would take new ones at those indexes to be the same.
+
+You can still lead by hand, with `batch_for`, `accept`, `install` and the log's `commit`. Then:
+- **Acknowledge no more than `saved()`.** Either save before you answer, or send the lower of that
+  and the outcome's index. A refusal acknowledges nothing.
 - **As leader, commit with your own term,** and the index that a majority has saved.
 
-tests/cluster.tests has three replicas that do all of this.
+tests/cluster.tests has three replicas that do all of this, both with a `Leader` and by hand.
+demo/main.stet leads by hand, and also applies and compacts. Run it with `stet run demo/main.stet`.
 
 ## What's proved
+- A `Leader` only commits through an entry of its own term that more than half of the replicas have
+  acknowledged, counting itself by what it has saved. It commits the highest index that has such a
+  majority, if that entry has its term.
+- A follower's acknowledged index never falls. It only rises to what a reply acknowledges, if that
+  reply is for this term and a message that was sent, and isn't past the log's end.
+- A reply to a rightful leader acknowledges only that leader's entries, and only saved ones.
+  Renewed, it still acknowledges no more than is saved, and nothing if its entries have been
+  replaced. The follower's own saves, commits and compactions never stop a reply from being renewed.
+- No follower has more than the window unanswered, or more than one message during a search. Nothing
+  follows an unanswered snapshot, and no snapshot is the first message, or the first after a retry.
+  Within those limits, a message goes just when there's a search, an entry or a commit to send.
+- `receive` changes the log, and answers or fails, just as `accept` or `install` would.
 - No call replaces a committed entry or takes back a commit. Only a snapshot can take such an
   entry's place.
 - A batch that matches the log leaves its entries as they were, and so does a snapshot. A batch
@@ -120,7 +175,8 @@ tests/cluster.tests has three replicas that do all of this.
   only if its terms decrease, its indexes overflow or it conflicts with a committed entry.
 
 ## Where the proofs stop
-- They're about one log, or one message between two, and take it that you do your part.
+- They're about one log, one `Leader`, or one message between two logs, and take it that you do
+  your part.
 - A rightful leader is one that has all that the follower has committed, and the same entries up to
   any position that the two share. Its own messages keep that so, but your elections have to make it
   so in the first place.
@@ -134,10 +190,13 @@ tests/cluster.tests has three replicas that do all of this.
 ## What's only tested
 - That replicas agree and catch up, despite lost messages, late notices, torn writes and changes of
   leader.
+- That those proved steps add up, so that storage holds all that a `Leader` counts as acknowledged.
 - That notices are handled quickly, with hundreds of thousands of writes in flight.
-- That messages survive JSON, and the wording of errors.
+- That messages and replies survive JSON, and the wording of errors.
 
-Random calls are also compared with a plain model. Other costs are only measured, by the benchmark.
+Random calls are also compared with plain models of the log and the leader. Other costs are only
+measured, by the benchmark.
 
-That the count of writes fits an Int is checked at run time. So is that a count of restarts is at
-least 1, unless your call proves it. Either check panics if it fails.
+That the counts of writes and messages fit an Int is checked at run time, as is a batch's last
+index. Unless your call proves them, so are that a count of restarts, a batch's limit and a window
+are at least 1, and that you name one of the leader's followers. Each check panics if it fails.
