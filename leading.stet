@@ -282,16 +282,12 @@ fn Leader.saved_by_majority(self, own: Index) -> Index {
 
   var saved = @peers.map(peer => peer.acknowledged)
   saved.push(own)
-  spec unsorted = saved
   saved.sort()
   middle = (saved.size - 1) / 2
   prove every index: Int {
     @is_saved_by_majority(index, own) == (index <= saved[middle])
   } by {
     count_from_sorted(saved, middle, index)
-    prove saved.count(each => each >= index) == unsorted.count(each => each >= index)
-    prove unsorted.count(each => each >= index)
-      == @peers.count(peer => peer.acknowledged >= index) + Int(own >= index)
   }
 
   saved[middle]
@@ -307,11 +303,9 @@ proof fn count_from_sorted(sorted: [Int], at: Int, bound: Int) {
   claim (sorted.count(each => each >= bound) >= sorted.size - at) == (sorted[at] >= bound)
 
   if sorted[at] >= bound {
-    count_join(sorted[..at], sorted[at..], each => each >= bound)
     prove sorted[at..].count(each => each >= bound) == sorted.size - at
   } else {
     count_join(sorted[..at + 1], sorted[at + 1..], each => each >= bound)
-    prove sorted[..at + 1].count(each => each >= bound) == 0
   }
 }
 
