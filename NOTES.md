@@ -1,7 +1,11 @@
 # Notes
 
 ## Open questions
-None.
+- Is it all right that one kind of notice stops counting after a drop? The ticket on dropped writes
+  says that notices count as before. But the write that makes up for a drop begins by deleting the
+  stored entries after its start. If an earlier write's notice came later still and saved those, a
+  crash could lose them, against rule 9. So once that write is handed out, the notice of an earlier
+  one that ends past its start is ignored. Those entries are saved by the new write's notice.
 
 ## Rules that always hold
 1. A committed entry is never replaced.
@@ -23,6 +27,8 @@ None.
 14. However replies are lost, repeated or reordered, a follower's acknowledged index never falls,
     and never passes what it has saved of this leader's log.
 15. No follower has more than the window unanswered, and each catches up once messages get through.
+16. However many writes were dropped, once storage has done the later ones and given notice, the
+    whole log is saved.
 
 ## Other rules
 - A batch commits no further than its own last entry, whatever its sender has committed.
@@ -33,6 +39,11 @@ None.
 - A snapshot that's ignored because the log has its last entry still commits through there.
 - If only some of a write's entries were replaced, its whole notice is ignored. The rest count as
   saved with the notice of the next write.
+- After a drop, the next write starts after what's saved when it's asked for, or after the snapshot
+  if that's further on. If there's nothing to bring, there's no write.
+- That write brings the snapshot too, unless the log started with it, or a notice has counted for a
+  write that brought it or for a later one.
+- A drop changes nothing but the next write, and two before that write are the same as one.
 - What's committed and applied isn't saved. After `restore`, both start at the snapshot.
 - A commit, an apply or a compaction that's already been overtaken is ignored.
 - A follower's next message is built from its place: at first the log's end when leading began, then
