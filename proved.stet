@@ -50,6 +50,7 @@ pub type Call =
   | commit(Position)
   | next_write
   | mark_saved(WriteId)
+  | mark_dropped
   | mark_applied(Index)
   | compact(Index, Text)
 
@@ -62,6 +63,7 @@ fn make(edit log: TextLog, call: Call) {
     :commit(through) => log.commit(through)
     :next_write => _ = log.next_write()
     :mark_saved(id) => log.mark_saved(id)
+    :mark_dropped => log.mark_dropped()
     :mark_applied(through) => log.mark_applied(through)
     :compact(through, state) => log.compact(through, state)
   }

@@ -25,9 +25,11 @@ fn Pending.of(id: WriteId) -> Pending {
 pub type Progress {
   pub readonly restarts: Int,
   pub readonly saved: Int,
-  // The next write's entries start after this index.
+  // The next write's entries start after this index, unless it has a drop to make up for.
   pub readonly handed_out: Int,
-  // The writes in flight, none of whose entries has been replaced.
+  // Whether storage has dropped its unfinished writes since the latest was handed out.
+  pub readonly has_dropped: Bool = false,
+  // The writes whose notices would count. Some may have been dropped, but there's no telling which.
   pending: Deque<Pending> = Deque(),
   pub readonly next_number: Int = 0,
   // For each time that entries were replaced, the index of the last one that was kept.
@@ -109,6 +111,22 @@ pub fn Progress.forget_after(edit self, kept: Int) {
   @handed_out = min(@handed_out, kept)
   drop_past(edit @pending, kept)
   @cuts.push(kept)
+}
+
+pub fn Progress.mark_dropped(edit self) { @has_dropped = true }
+
+// Goes back to this index, to make up for a drop. The next write will delete what's stored after
+// it, so no earlier write's notice can vouch for that any more, even if that write was finished.
+pub fn Progress.rewind(edit self, after: Int) {
+  require after >= @saved
+
+  claim every id: WriteId {
+    @awaits(id) == ((old self).awaits(id) and id.through <= after)
+  }
+
+  @handed_out = after
+  @has_dropped = false
+  drop_past(edit @pending, after)
 }
 
 // A point in the life of a log, after this many restarts and then this many replacements. An index

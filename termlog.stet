@@ -124,6 +124,12 @@ LogError is Shown {
   }
 }
 
+// How far a log's snapshot has got on its way to storage.
+type SnapshotStatus =
+  | unwritten
+  | handed_out(Int)  // This is the number of the first write that brought it.
+  | stored
+
 pub type TermLog<Command: Owned, State: Owned> {
   // Stands for the entries that are no longer held.
   pub readonly snapshot: Snapshot<State>,
@@ -132,8 +138,7 @@ pub type TermLog<Command: Owned, State: Owned> {
   pub readonly committed: Index,
   pub readonly applied: Index,
   saving: saving.Progress,
-  // Whether the snapshot has yet to go into a write.
-  is_snapshot_new: Bool = false,
+  snapshot_status: SnapshotStatus = :stored,
 }
   claim terms_never_decrease(@snapshot.last.term, @entries)
   claim @snapshot.last.index <= @committed <= @snapshot.last.index + @entries.size
@@ -180,20 +185,27 @@ pub type TermLog<Command: Owned, State: Owned> {
     @saved() <= (old self).saved() and @keeps(old self, @saved())
   }
 
-  // Only a leader's batch or snapshot takes back what's saved, or voids a write's notice.
-  claim every pub method except [accept, install, receive, mark_saved] {
+  // Only a leader's batch or snapshot takes back what's saved. Only those, and the write that makes
+  // up for a drop, void a write's notice.
+  claim every pub method except [accept, install, receive, next_write, mark_saved] {
     @keeps_saving(old self, (old self).last().index)
   }
 
   // Storage is owed each new snapshot, until a write takes it there.
-  claim every pub method except [next_write] {
-    @is_snapshot_new == (old @is_snapshot_new or not identical(@snapshot, old @snapshot))
+  claim every pub method except [next_write, mark_saved] {
+    @snapshot_status
+      == if identical(@snapshot, old @snapshot) { old @snapshot_status } else { :unwritten }
   }
 
   // It's also owed each entry that's new or has been replaced.
   claim every pub method except [next_write] {
     @saving.handed_out <= max(old @saving.handed_out, @snapshot.last.index)
       and @shares_entries(old self, @saving.handed_out)
+  }
+
+  // A drop is only recorded when the caller says so, and stays so until a write makes up for it.
+  claim every pub method except [next_write, mark_dropped] {
+    @saving.has_dropped == old @saving.has_dropped
   }
 
   // A reply can only be renewed for as long as none of the entries up to its outcome is replaced.
@@ -509,7 +521,7 @@ pub fn TermLog.install(edit self, take snapshot: Snapshot<State>) -> Outcome fai
   @saving.skip_to(end.index)
   @entries.clear()
   @snapshot = snapshot
-  @is_snapshot_new = true
+  @snapshot_status = :unwritten
   @committed = end.index
   :installed(end)
 }
@@ -599,17 +611,20 @@ pub fn TermLog.commit(edit self, through: Position) -> ignorable Bool {
 pub fn TermLog.saved(self) -> Index { @saving.saved }
 
 // Hands out whatever storage hasn't been asked to save yet. Several writes may be in flight, but
-// storage has to do every one of them, in order, so retry one that fails.
+// storage has to do every one of them, in order, so retry one that fails, or call `mark_dropped`.
 pub fn TermLog.next_write<Command: Owned + Copy, State: Owned + Copy>(
   edit self,
 ) -> Write<Command, State>? {
-  claim identical(self, TermLog { ..old self, saving: @saving, is_snapshot_new: false })
-  claim (result is none) == (old @saving.handed_out == @last().index and not old @is_snapshot_new)
+  spec was = old self
+
+  claim identical(self, TermLog { ..was, saving: @saving, snapshot_status: @snapshot_status })
+  claim (result is none) == was.owes_nothing()
+  claim if result is none { identical(self, was) } else { @owes_nothing() and not @has_dropped() }
   claim if result is some(write) {
-    write.after == old @saving.handed_out
+    write.after == was.owes_after()
       and identical(write.entries, @entries[write.after - @snapshot.last.index..])
-      and identical(write.snapshot, if old @is_snapshot_new { some(@snapshot) } else { none })
-      and not (old self).has_issued(write.id)
+      and identical(write.snapshot, if was.owes_snapshot() { some(@snapshot) } else { none })
+      and not was.has_issued(write.id)
       and @has_issued(write.id)
       and @awaits(write.id)
       and write.id.restarts == @restarts()
@@ -617,12 +632,30 @@ pub fn TermLog.next_write<Command: Owned + Copy, State: Owned + Copy>(
       and write.id.term == @last().term
   }
 
-  after = @saving.handed_out
+  claim if result is some(write) and was.snapshot_status == :unwritten {
+    @snapshot_status == :handed_out(write.id.number)
+  } else {
+    @snapshot_status == was.snapshot_status
+  }
+
+  // It only voids the notices that would vouch for entries which it has storage delete.
+  claim @keeps_saving(was, was.owes_after())
+  claim if not was.has_dropped() { @keeps_saving(was, @last().index) }
+  claim every id: WriteId {
+    if was.has_issued(id) and @awaits(id) { id.through <= was.owes_after() }
+  }
+
+  makes_up = @saving.has_dropped
+  after = if makes_up { max(@saved(), @snapshot.last.index) } else { @saving.handed_out }
+  has_snapshot = if makes_up { @snapshot_status != :stored } else { @snapshot_status == :unwritten }
   end = @last()
-  has_snapshot = replace(edit @is_snapshot_new, false)
   if after == end.index and not has_snapshot { return none }
+
+  if makes_up { @saving.rewind(after) }
+  id = @saving.start_write(end.index, end.term)
+  if @snapshot_status == :unwritten { @snapshot_status = :handed_out(id.number) }
   Write {
-    id: @saving.start_write(end.index, end.term),
+    id,
     after,
     snapshot: if has_snapshot { @snapshot } else { none },
     entries: @entries_after(after),
@@ -630,8 +663,8 @@ pub fn TermLog.next_write<Command: Owned + Copy, State: Owned + Copy>(
 }
 
 // Takes the notice that a write is durable, along with all those before it. Returns false, and
-// changes nothing, if it's old news, if any of that write's entries has since been replaced, or if
-// it's from a log with another count of restarts.
+// changes nothing, if it's old news, if any of that write's entries has since been replaced or
+// handed out again, or if it's from a log with another count of restarts.
 pub fn TermLog.mark_saved(edit self, id: WriteId) -> ignorable Bool {
   claim result == (old self).awaits(id)
   claim if id.restarts != @restarts() { not result }
@@ -642,9 +675,25 @@ pub fn TermLog.mark_saved(edit self, id: WriteId) -> ignorable Bool {
 
   claim not @awaits(id)
   claim @saved() >= (old self).saved()
-  claim identical(self, TermLog { ..old self, saving: @saving })
+  claim identical(self, TermLog { ..old self, saving: @saving, snapshot_status: @snapshot_status })
+  claim @snapshot_status
+    == if result and (old self).vouches_for_snapshot(id) { :stored } else { old @snapshot_status }
 
-  @saving.finish_write(id)
+  if not @saving.finish_write(id) { return false }
+  if @snapshot_status is :handed_out(first) and id.number >= first { @snapshot_status = :stored }
+  true
+}
+
+// Records that storage has dropped all its unfinished writes, the oldest perhaps partly done, and
+// won't go on with them. The next write makes up for them all. It starts after what's saved by
+// then, or after the snapshot, and brings the snapshot unless that's known to be stored.
+pub fn TermLog.mark_dropped(edit self) {
+  claim identical(self, TermLog { ..old self, saving: @saving }) and @has_dropped()
+  claim @saved() == (old self).saved()
+  claim every id: WriteId { @awaits(id) == (old self).awaits(id) }
+  claim if (old self).has_dropped() { identical(self, old self) }
+
+  @saving.mark_dropped()
 }
 
 // Lends what's committed and saved but not yet applied, until `mark_applied` says that it's done.
@@ -706,7 +755,7 @@ pub fn TermLog.compact(edit self, through: Index, take state: State) -> ignorabl
   if through > @applied { fail :not_applied }
   count = through - @snapshot.last.index
   @snapshot = Snapshot { last: end_of(@snapshot.last, @entries[..count]), state }
-  @is_snapshot_new = true
+  @snapshot_status = :unwritten
   @entries.remove_range(0, count)
   true
 }
@@ -795,8 +844,8 @@ pub spec fn TermLog.shares_entries(self, other: TermLog<Command, State>, through
 // Whatever differs from this earlier version of the log will go into the next write.
 pub spec fn TermLog.owes_changes_since(self, written: TermLog<Command, State>) -> Bool {
   written.snapshot.last.index <= @snapshot.last.index
-    and (@is_snapshot_new or identical(@snapshot, written.snapshot))
-    and @shares_entries(written, @saving.handed_out)
+    and (@owes_snapshot() or identical(@snapshot, written.snapshot))
+    and @shares_entries(written, @owes_after())
     and (not @owes_nothing() or @entries.size == written.entries.size)
 }
 
@@ -805,10 +854,31 @@ pub spec fn TermLog.only_commits(self, before: TermLog<Command, State>) -> Bool 
   @committed >= before.committed and identical(self, TermLog { ..before, committed: @committed })
 }
 
-// All of the log has been handed to storage.
+// All of the log has been handed to storage, and none of it is owed again.
 pub spec fn TermLog.owes_nothing(self) -> Bool {
-  @saving.handed_out == @snapshot.last.index + @entries.size and not @is_snapshot_new
+  @owes_after() == @snapshot.last.index + @entries.size and not @owes_snapshot()
 }
+
+// Storage is owed the entries after this index.
+pub spec fn TermLog.owes_after(self) -> Int {
+  if @has_dropped() { max(@saving.saved, @snapshot.last.index) } else { @saving.handed_out }
+}
+
+pub spec fn TermLog.owes_snapshot(self) -> Bool {
+  match @snapshot_status {
+    :unwritten => true
+    :handed_out(_) => @has_dropped()
+    :stored => false
+  }
+}
+
+// This write brought the snapshot, which isn't yet known to be stored, or came after one that did.
+pub spec fn TermLog.vouches_for_snapshot(self, id: WriteId) -> Bool {
+  @snapshot_status is :handed_out(first) and first <= id.number
+}
+
+// There's a drop that no write has made up for yet.
+pub spec fn TermLog.has_dropped(self) -> Bool { @saving.has_dropped }
 
 pub spec fn TermLog.restarts(self) -> Int { @saving.restarts }
 

@@ -43,7 +43,7 @@ pub fn Run.new(take log: TextLog) -> Run {
 
 // Makes any of the calls that don't deal with storage.
 pub fn Run.make(edit self, call: Call) {
-  require call is not :next_write | :mark_saved(_)
+  require call is not :next_write | :mark_saved(_) | :mark_dropped
 
   make(edit @log, call) catch _ {}
 }
