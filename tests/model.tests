@@ -1,6 +1,6 @@
 // Runs random calls, honest or not, on the log and on a plain model of it.
 import random { Rng }
-import termlog { Batch, Entry, LogError, Outcome, Position, Snapshot, TermLog, WriteId }
+import termlog { Batch, Entry, LogError, Outcome, Position, Snapshot, TermLog, Write, WriteId }
 import ./fake_storage { FakeStorage, History }
 
 // The model keeps every entry for good, at its own index, and searches them one by one.
@@ -11,6 +11,12 @@ data Model {
   committed: Int = 0,
   saved: Int = 0,
   applied: Int = 0,
+  // How far the entries, and which snapshot, have gone into a write.
+  written: Int = 0,
+  written_snapshot: Int = 0,
+  // The latest snapshot that's known to be stored.
+  stored_snapshot: Int = 0,
+  has_dropped: Bool = false,
 }
 
 fn Model.end(self) -> Int { @entries.size - 1 }
@@ -33,6 +39,7 @@ fn Model.agrees(self, index: Int, term: Int) -> Bool {
 fn Model.cut_after(edit self, index: Int) {
   @entries.truncate(index + 1)
   @saved = min(@saved, index)
+  @written = min(@written, index)
 }
 
 fn Model.hint(self, missing: Position) -> Position {
@@ -66,7 +73,27 @@ fn Model.accept(edit self, batch: Batch<u64>) -> Outcome {
 
 // Takes the model as it was last written. What's committed and applied wasn't stored.
 fn Model.restarted(self) -> Model {
-  Model { ..self, committed: @compacted, saved: @end(), applied: @compacted }
+  Model {
+    ..self,
+    committed: @compacted,
+    saved: @end(),
+    applied: @compacted,
+    stored_snapshot: @compacted,
+  }
+}
+
+fn Model.expect_write(edit self, write: Write<u64, History>?) {
+  after = max(@compacted, if @has_dropped { @saved } else { @written })
+  has_snapshot = @compacted != if @has_dropped { @stored_snapshot } else { @written_snapshot }
+  expect (write is none) == (after == @end() and not has_snapshot)
+  if write is some(job) {
+    expect job.after == after and job.entries == @entries[after + 1..]
+    expect job.snapshot == if has_snapshot { some(@snapshot()) } else { none }
+  }
+
+  @written = @end()
+  @written_snapshot = @compacted
+  @has_dropped = false
 }
 
 // The filler stands for the entries that the snapshot brings, and for its state.
@@ -87,7 +114,7 @@ fn Model.install(edit self, last: Position, filler: u64) -> Outcome {
 
 // A write, with the whole log as it then was. No two commands are alike, so comparing shows whether
 // an entry has been replaced since.
-data Sent { id: WriteId, entries: List<Entry<u64>> }
+data Sent { id: WriteId, entries: List<Entry<u64>>, compacted: Int, is_undone: Bool = false }
 
 data Pair {
   rng: Rng,
@@ -131,7 +158,21 @@ fn answer_of(call: fn() -> Outcome fails LogError) -> Answer {
   :returned(call() catch e { return :failed(e) })
 }
 
-type Call = append | accept | install | commit | write | notice | apply | compact | restart
+type Call = append | accept | install | commit | write | drop | notice | apply | compact | restart
+
+fn Pair.next_write(edit self) -> Write<u64, History>? {
+  makes_up = @model.has_dropped
+  write = @log.next_write()
+  @model.expect_write(write)
+
+  // To make up for a drop, storage deletes what's after the write's start, whoever stored it.
+  after = try write?.after
+  for edit sent in @writes {
+    if makes_up and sent.entries.size - 1 > after { sent.is_undone = true }
+  }
+
+  write
+}
 
 fn Pair.make(edit self, call: Call) {
   at = @pick_position()
@@ -157,14 +198,19 @@ fn Pair.make(edit self, call: Call) {
       if @model.agrees(at.index, at.term) { @model.committed = max(@model.committed, at.index) }
     }
     :write => {
-      if @log.next_write() is some(write) {
-        @writes.push(Sent { id: write.id, entries: @model.entries })
+      if @next_write() is some(write) {
+        @writes.push(Sent { id: write.id, entries: @model.entries, compacted: @model.compacted })
         @storage.perform(write)
         @stored = @model
         for sent in @old_writes { expect not @log.mark_saved(sent.id) }
       }
 
       @model.expect_held_by(@storage.load())
+    }
+    :drop => {
+      if @rng.chance(0.5) { _ = @next_write() }  // Storage never starts this one.
+      @log.mark_dropped()
+      @model.has_dropped = true
     }
     :notice => if not @writes.is_empty() { @give_notice(max(0, @writes.size - 1 - @rng.below(4))) }
     :apply => if at.index <= @model.committed and at.index <= @model.saved {
@@ -201,8 +247,10 @@ fn Pair.compact(edit self, through: Int) {
 fn Pair.give_notice(edit self, number: Int) {
   sent = @writes[number]
   is_news = number >= @finished_writes and @model.entries.starts_with(sent.entries)
-  expect @log.mark_saved(sent.id) == is_news
-  if is_news {
+  counts = is_news and not sent.is_undone
+  expect @log.mark_saved(sent.id) == counts
+  if counts {
+    @model.stored_snapshot = sent.compacted
     @model.saved = sent.entries.size - 1
     @finished_writes = number + 1
   }
@@ -222,11 +270,17 @@ fn compare_with_model(seed: u32, calls: [Call]) {
   }
 }
 
-// Restarts would cut the long tails and the runs of writes short, so they have a test of their own.
+// Restarts and drops would cut the long tails and the runs of writes short, so they have tests of
+// their own.
 test "the log agrees with a plain model" (seed: u32) {
-  compare_with_model(seed, Call.all.filter(call => call != :restart))
+  compare_with_model(seed, Call.all.filter(call => call is not :restart | :drop))
 }
 
 test "it agrees across restarts too, and no old notice counts" (seed: u32) {
+  compare_with_model(seed, Call.all.filter(call => call != :drop))
+}
+
+test "it agrees when storage drops writes, with or without restarts" (seed: u32) {
+  compare_with_model(seed, Call.all.filter(call => call != :restart))
   compare_with_model(seed, Call.all)
 }
