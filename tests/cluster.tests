@@ -1,6 +1,6 @@
 // Three replicas use the log as README.md says to, while leaders change, messages are lost, delayed
-// and repeated, notices come late, even after a restart, and crashes tear writes. This tries the
-// advice with the code, both with a `Leader` and with a leader that's written by hand.
+// and repeated, notices come late, even after a restart, and crashes and drops tear writes. This
+// tries the advice with the code, both with a `Leader` and with a leader that's written by hand.
 import random { Rng }
 import termlog { Batch, Leader, Outcome, Position, Reply, Snapshot, TermLog, Write, WriteId }
 import ./fake_storage { FakeStorage, History }
@@ -52,10 +52,16 @@ fn Replica.apply(edit self) {
   @log.mark_applied(@state.size)
 }
 
-// Stops anywhere in the oldest write. Unless the replica then crashes, it retries from the start.
+// Stops anywhere in the oldest write. Unless a crash or a drop follows, it's retried from the
+// start.
 fn Replica.tear_write(edit self, edit rng: Rng) {
   write = @writes.first() else return
   @storage.tear(write, rng.between(0, @storage.count_changes(write)))
+}
+
+fn Replica.drop_writes(edit self) {
+  @writes = Deque()
+  @log.mark_dropped()
 }
 
 fn Replica.crash(edit self) {
@@ -185,6 +191,7 @@ table Event    | weight: F64 {
   deliver      | 8.0
   start_write  | 3.0
   fail_write   | 1.0
+  drop_writes  | 0.5
   finish_write | 3.0
   notify       | 3.0
   apply        | 2.0
@@ -211,6 +218,10 @@ fn Cluster.step(edit self, event: Event) {
       @replicas[id].writes.push_back(write)
     }
     :fail_write => @replicas[id].tear_write(edit @rng)
+    :drop_writes => {
+      @replicas[id].tear_write(edit @rng)
+      @replicas[id].drop_writes()
+    }
     :finish_write => if @replicas[id].writes.pop_front() is some(write) {
       @replicas[id].storage.perform(write)
       @replicas[id].notices.push(write.id)
@@ -299,4 +310,21 @@ test "a crash while a leader's snapshot is saved never joins it to the old tail"
   expected: List<History> = [[7, 8, 9], [7, 8], [7], [1], [1], [1, 2], [1, 2, 3]]
   expect history_of(replica.log) == expected[changes_made]
   expect replica.storage.entries.has(1) == (changes_made < 4)
+}
+
+test "a late notice and a crash lose nothing that's saved, wherever a drop's next write stops" {
+  var replica = Replica {}
+  for command in [1, 2] { _ = replica.log.append(1, u64(command)) }
+  finished = replica.log.next_write() else panic("the entries are new")
+  replica.storage.perform(finished)
+  _ = replica.log.append(1, 3)
+  replica.storage.tear(replica.log.next_write() else panic("the entry is new"), each(0, 1))
+  replica.drop_writes()
+
+  again = replica.log.next_write() else panic("nothing is saved")
+  replica.log.mark_saved(finished.id)
+  saved = history_of(replica.log)[..replica.log.saved()]
+  replica.storage.tear(again, each(0..=replica.storage.count_changes(again)))
+  replica.crash()
+  expect history_of(replica.log).starts_with(saved)
 }
