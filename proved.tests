@@ -53,6 +53,31 @@ test "the proof's notices can outlive several crashes" {
   expect not replica.give_old_notice(each(0, 1))
 }
 
+test "the proof's storage can drop its writes at any step, and then save the whole log" {
+  var replica = Replica.new("")
+  for command in ["a", "b"] { replica.make(:append(1, command)) }
+  replica.start_write()
+  for _ in 0..2 {
+    if each(false, true) {
+      replica.store_snapshot()
+      replica.store_entry(1)
+    }
+
+    replica.drop_writes()
+    replica.start_write()
+    replica.delete_tail_entry(2)
+  }
+
+  replica.store_snapshot()
+  for offset in 0..2 { replica.store_entry(offset) }
+  replica.finish_write()
+  replica.give_last_notice()
+  expect replica.run.log.saved() == 2
+
+  replica.crash(restarts: 1)
+  expect replica.run.log.entries == [entry(1, "a"), entry(1, "b")]
+}
+
 fn log_of(terms: [Term], compacted: Index = 0) -> TextLog {
   entries = terms.map(term => entry(term, "by {term}"))
   var log = TextLog.restore(TextLog.new("").snapshot, entries, first_index: 1, restarts: 1)

@@ -150,6 +150,12 @@ pub type TermLog<Command: Owned, State: Owned> {
     if @awaits(id) { @holds(id.through, id.term) }
   }
 
+  // A notice that says the snapshot is stored also saves all that the snapshot stands for.
+  claim if @is_snapshot_stored() { @snapshot.last.index <= @saving.saved }
+  claim every id: WriteId {
+    if @awaits(id) and @vouches_for_snapshot(id) { @snapshot.last.index <= id.through }
+  }
+
   // A committed entry is never replaced.
   claim every pub method {
     @committed >= old @committed and @keeps(old self, old @committed)
@@ -203,6 +209,15 @@ pub type TermLog<Command: Owned, State: Owned> {
       and @shares_entries(old self, @saving.handed_out)
   }
 
+  // When the log's end moves, it takes a new write to save it. So a write is owed whenever storage
+  // may hold a tail that the log has lost.
+  claim every pub method {
+    @last().index == (old self).last().index
+      or (@saved() < @last().index and every id: WriteId {
+        if @awaits(id) { id.through < @last().index }
+      })
+  }
+
   // A drop is only recorded when the caller says so, and stays so until a write makes up for it.
   claim every pub method except [next_write, mark_dropped] {
     @saving.has_dropped == old @saving.has_dropped
@@ -240,7 +255,7 @@ pub type TermLog<Command: Owned, State: Owned> {
 pub fn TermLog.new(take state: State) -> TermLog<Command, State> {
   claim result.last() == Position { index: 0, term: 0 }
   claim identical(result.snapshot.state, old state) and result.owes_nothing()
-  claim result.restarts() == 0
+  claim result.restarts() == 0 and result.is_snapshot_stored()
 
   snapshot = Snapshot { last: Position { index: 0, term: 0 }, state }
   starting_from(snapshot, List<Entry<Command>>(), restarts: 0)
@@ -271,6 +286,7 @@ pub fn TermLog.restore(
       and identical(result.entries, old entries)
       and result.saved() == result.last().index
       and result.owes_nothing()
+      and result.is_snapshot_stored()
       and result.committed == result.snapshot.last.index
       and result.applied == result.committed
       and result.restarts() == restarts
@@ -871,6 +887,8 @@ pub spec fn TermLog.owes_snapshot(self) -> Bool {
     :stored => false
   }
 }
+
+pub spec fn TermLog.is_snapshot_stored(self) -> Bool { @snapshot_status == :stored }
 
 // This write brought the snapshot, which isn't yet known to be stored, or came after one that did.
 pub spec fn TermLog.vouches_for_snapshot(self, id: WriteId) -> Bool {

@@ -8,9 +8,13 @@ pub type Replica {
   run: Run,
   snapshot: Snapshot<Text>,
   entries: Map<Int, Entry<Text>> = Map(),
-  // How many of the run's writes are durable. Storage is working on the next.
+  // How many of the run's writes are durable or torn. Storage is working on the next.
   finished: Size = 0,
   is_past_snapshot: Bool = false,
+  // The writes that were dropped after step 2. They stay in the run, but no notice of them comes.
+  torn: Set<Int> = Set(),
+  // A drop may have left entries missing after this index, until the next write passes step 2.
+  gap_after: Int? = none,
   restarts: Int = 0,
   // Every write that was handed out before a crash, however many crashes ago.
   old_writes: List<TextWrite> = [],
@@ -18,7 +22,32 @@ pub type Replica {
   claim @run.noticed <= @finished <= @version() <= @run.writes.size
   claim is_part_of(@snapshot, @entries, @run.versions[@version()])
   claim every index in @snapshot.last.index + 1..=@run.versions[@version()].last().index {
-    @entries.has(index) or (@finished < @run.writes.size and index > @run.writes[@finished].after)
+    @entries.has(index)
+      or (@finished < @run.writes.size and index > @run.writes[@finished].after)
+      or (@gap_after is some(gap) and index > gap)
+  }
+
+  // Nothing that a drop left missing is saved, or could be saved by a notice that's still to come.
+  claim if @gap_after is some(gap) {
+    @run.log.saved() <= gap and every n in 0..@finished {
+      id = @run.writes[n].id
+      @torn.has(n) or not @run.log.awaits(id) or id.through <= gap
+    }
+  }
+
+  // The next write brings all of that again, as entries or in its snapshot.
+  claim if @gap_after is some(gap) {
+    not @is_past_snapshot
+      and if @finished < @run.writes.size {
+        @run.writes[@finished].after <= max(gap, @run.versions[@finished + 1].snapshot.last.index)
+      } else {
+        @run.log.has_dropped()
+      }
+  }
+
+  claim if @run.log.has_dropped() { @finished == @run.writes.size }
+  claim every n in @torn {
+    n < @finished and (n + 1 < @run.writes.size or @run.log.has_dropped())
   }
 
   // Each write carries the count of the log that handed it out.
@@ -44,7 +73,7 @@ pub fn Replica.start_write(edit self) { @run.start_write() }
 
 // A notice may come late, twice or out of order, but not before its write is durable.
 pub fn Replica.give_notice(edit self, number: Size) {
-  require number < @finished
+  require number < @finished and not @torn.has(number)
 
   @run.give_notice(number)
 }
@@ -72,6 +101,7 @@ pub fn Replica.store_snapshot(edit self) {
 
   if @run.writes[@finished].snapshot is some(snapshot) { @snapshot = snapshot }
   @is_past_snapshot = true
+  @gap_after = none
 }
 
 pub fn Replica.delete_compacted_entry(edit self, index: Int) {
@@ -98,6 +128,31 @@ pub fn Replica.finish_write(edit self) {
 
 fn has_entries_of(stored: Map<Int, Entry<Text>>, write: TextWrite) -> Bool {
   every index in write.after + 1..=write.after + write.entries.size { stored.has(index) }
+}
+
+// Drops the unfinished writes, wherever the oldest has got to.
+pub fn Replica.drop_writes(edit self) {
+  if @run.writes.get(@finished) is some(oldest) {
+    @gap_after = min(oldest.after, @gap_after else oldest.after)
+  }
+
+  if @is_past_snapshot {
+    @torn.add(@finished)
+    @finished += 1
+    @is_past_snapshot = false
+  }
+
+  @run.drop_writes(kept: @finished)
+}
+
+// However many writes were dropped, the whole log is saved once storage has done the later ones and
+// given notice of the last.
+pub fn Replica.give_last_notice(edit self) {
+  proved require @run.log.owes_nothing() and @finished == @run.writes.size
+
+  claim @run.log.saved() == @run.log.last().index
+
+  if @finished > 0 and not @torn.has(@finished - 1) { @give_notice(@finished - 1) }
 }
 
 // Loses the log and the writes in flight, and starts again from what storage holds.

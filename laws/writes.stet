@@ -3,7 +3,7 @@ part of proved
 
 pub type TextWrite = Write<Text, Text>
 
-// A log, with every write that it has handed out since it was started.
+// A log, with the writes that it has handed out since it was started, less some that were dropped.
 pub type Run {
   log: TextLog,
   writes: List<TextWrite> = [],
@@ -24,6 +24,12 @@ pub type Run {
   claim every n in 0..@writes.size {
     id = @writes[n].id
     not @log.awaits(id) or stays_stored(@log, id.through, @writes, @versions, n + 1)
+  }
+
+  // Likewise, the snapshot is only known to be stored if storage has it from there on.
+  claim if @log.is_snapshot_stored() { has_snapshot_from(@log, @versions, @noticed) }
+  claim every n in 0..@writes.size {
+    not @log.vouches_for_snapshot(@writes[n].id) or has_snapshot_from(@log, @versions, n + 1)
   }
 
   // Saving never stalls. With nothing left to write, the latest write's notice saves the whole log.
@@ -61,6 +67,15 @@ pub fn Run.give_notice(edit self, number: Size) {
   @noticed = max(@noticed, number + 1)
 }
 
+// Storage drops its unfinished writes, of which all but the first few have left no trace.
+pub fn Run.drop_writes(edit self, kept: Size) {
+  require @noticed <= kept <= @writes.size
+
+  @log.mark_dropped()
+  @writes.truncate(kept)
+  @versions.truncate(kept + 1)
+}
+
 // Doing this write on storage that holds `before` leaves it holding `after`.
 spec fn turns_into(before: TextLog, write: TextWrite, after: TextLog) -> Bool {
   start = after.snapshot.last.index
@@ -73,7 +88,8 @@ spec fn turns_into(before: TextLog, write: TextWrite, after: TextLog) -> Bool {
     }
 }
 
-// Storage has the log through this index after the first few writes, and all during the others.
+// Storage has the log through this index after the first few writes, and all during the others. If
+// that's the whole log, it has no more.
 spec fn stays_stored(
   log: TextLog,
   through: Int,
@@ -84,6 +100,14 @@ spec fn stays_stored(
   require done >= 0
 
   (every n in done..writes.size { through <= writes[n].after }) and every n in done..versions.size {
-    through <= versions[n].last().index and log.keeps(versions[n], through)
+    through <= versions[n].last().index
+      and log.keeps(versions[n], through)
+      and (through < log.last().index or through == versions[n].last().index)
   }
+}
+
+spec fn has_snapshot_from(log: TextLog, versions: [TextLog], done: Int) -> Bool {
+  require done >= 0
+
+  every n in done..versions.size { identical(versions[n].snapshot, log.snapshot) }
 }
