@@ -52,6 +52,18 @@ fn save(edit log: CounterLog) {
   if log.next_write() is some(write) { log.mark_saved(write.id) }
 }
 
+fn make_up_for_dropped_writes() -> Int {
+  var log = CounterLog.new(0)
+  for n in 0..entry_count {
+    _ = log.append(1, n)
+    _ = log.next_write()
+  }
+
+  log.mark_dropped()
+  save(edit log)
+  log.saved()
+}
+
 // Fills two empty followers. Each takes a window of messages, saves, and then replies to them all.
 fn lead(take log: CounterLog, max_entries: Int, window: Int) -> Int {
   var leader = Leader.new(log, log.last().term, followers: 2, max_entries, window)
@@ -94,6 +106,7 @@ fn main() {
   time("entries led to two followers, in batches of 100", () => lead(leader, 100, window: 100))
   time("entries led to two followers, one to a batch", () => lead(leader, 1, window: 100))
   time("writes in flight, and then saved", () => save_with_all_writes_in_flight())
+  time("writes dropped, and then made up for", () => make_up_for_dropped_writes())
   time(
     "entries applied, with ten snapshots",
     () => apply_and_compact(edit leader, entry_count / 10),
