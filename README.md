@@ -82,14 +82,16 @@ until it's answered or given up on.
 | `install(snapshot)` | Answers `installed`, or `ignored` if the log already has those entries. |
 | `commit(position)` | Commits through that position, if the log has it. |
 | `next_write()`, `mark_saved(id)` | Hands out a job for storage, and takes the notice that it's durable. |
+| `mark_dropped()` | Says that storage has dropped its unfinished writes. The next write makes up for them. |
 | `next_to_apply()`, `mark_applied(index)` | Lends entries to run or a snapshot to load, and records that it's done. |
 | `compact(index, state)` | Replaces the applied entries through that index with a snapshot. |
 | `last_possible_match(position)` | Finds the last entry that a copy which ends there could share. |
 | `get`, `term_at`, `has`, `last()`, `saved()`, `committed`, `applied`, `entries`, `snapshot` | Read the log. |
 
 A call's time is in proportion to the entries that it takes, returns or drops, plus at most a binary
-search. `mark_saved` also takes a step for each write that it finishes. `compact` moves the entries
-that remain, so with a long backlog, call it every few thousand entries and not after each one.
+search. `mark_saved` also takes a step for each write that it finishes, and `next_write` for each
+that it makes up for. `compact` moves the entries that remain, so with a long backlog, call it every
+few thousand entries and not after each one.
 Batches and writes hold copies, so wrap a large command or state in `Frozen`. In bench/main.stet,
 replacing ten million small entries takes about 40 ms, and leading two followers through them, at
 100 to a batch, takes about 200 ms.
@@ -98,11 +100,31 @@ replacing ten million small entries takes about 40 ms, and leading two followers
 that entries were replaced since the reply was made. For that, the log keeps one Int for each
 truncation or installed snapshot, until it restarts.
 
+## When a write fails
+Either retry it from its first step, and then go on with those behind it. Or have storage drop all
+its unfinished writes, even if the oldest is partly done, and call `mark_dropped()`. Then you keep
+no copies, since the next write makes up for them all:
+- It starts after what's saved when you ask for it, or after the snapshot if that's further on, and
+  brings every entry from there to the log's end.
+- It brings the snapshot too, unless the log started with it, or a notice has counted for a write
+  that brought it or for a later one.
+- If that leaves nothing to bring, there's no write.
+
+Storage does it in the usual steps, and later writes go on from its end. Nothing else changes, so
+replies can still be renewed, and a leader goes on leading.
+
+The notice of a write that finished before the drop still counts, and makes the next write smaller.
+But once you've asked for that write, a notice that ends past its start is ignored, since its first
+step deletes those entries. Its own notice saves them.
+
 ## Your part
 - **Drop messages from deposed leaders** before they reach `receive`, `accept` or `install`. The log
   doesn't know the current term, and would let them replace uncommitted entries.
-- **Do every write, in order,** and its steps in the order that `Write` gives. Notices may come
-  late, twice or out of order, but never before the write is durable.
+- **Do every write, in order,** unless you drop it, and its steps in the order that `Write` gives.
+  Notices may come late, twice or out of order, but never before the write is durable.
+- **Drop all the unfinished writes, or none.** Call `mark_dropped` once storage has stopped on them
+  for good, and before you give it another write. That includes any that you've taken from
+  `next_write` and not yet passed on.
 - **On a restart, drop the old log's unfinished writes.** Its notices may still come.
 - **Start with `new` only once.** Every later start goes through `restore`, even if storage is
   empty, since a log from `new` always has a count of restarts of 0.
@@ -153,12 +175,18 @@ demo/main.stet leads by hand, and also applies and compacts. Run it with `stet r
 - A notice from another log with the same count only counts if this log has the entry at which that
   write ended, or a snapshot that may stand for it. It saves no further.
 - A log's own notice counts unless it's old news, or a batch or a leader's snapshot has since
-  replaced an uncommitted entry that it vouches for. With nothing left to write, the latest write's
-  notice saves the whole log.
-- The next write brings the snapshot if it's new, and every entry that's new or was replaced.
+  replaced an uncommitted entry that it vouches for, or the write after a drop has brought one of
+  those entries again.
+- The next write brings the snapshot if it's new, and every entry that's new or was replaced. After
+  a drop, it brings just what "When a write fails" says.
+- `mark_dropped` leaves the entries, the snapshot and what's saved, committed and applied as they
+  were. It spoils no notice or reply, and a second call before the next write changes nothing.
+- However many writes were dropped, the whole log is saved once there's nothing left to write, and
+  storage has done the later writes and given notice of the last.
 - Storage that follows the writes holds all that `saved()` says, as entries or in its snapshot.
   Wherever a crash stops it, `restore` succeeds, and gives the start of a log that this one once
-  was, at least that long. That covers retries, deleting compacted entries, and repeated crashes.
+  was, at least that long. That covers retries, drops at any step of a write, deleting compacted
+  entries, and repeated crashes.
 - A restored log has its first entry at the index that you gave, or there's no log. If you read up
   to the first missing index, each entry is where storage had it, wherever you started.
 - Terms never decrease along the log.
@@ -188,8 +216,8 @@ demo/main.stet leads by hand, and also applies and compacts. Run it with `stet r
 - The laws about several calls cover those listed in proved.stet's `Call`, so add any new one there.
 
 ## What's only tested
-- That replicas agree and catch up, despite lost messages, late notices, torn writes and changes of
-  leader.
+- That replicas agree and catch up, despite lost messages, late notices, torn or dropped writes and
+  changes of leader.
 - That those proved steps add up, so that storage holds all that a `Leader` counts as acknowledged.
 - That notices are handled quickly, with hundreds of thousands of writes in flight.
 - That messages and replies survive JSON, and the wording of errors.
