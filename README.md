@@ -66,6 +66,8 @@ until it's answered or given up on.
   only needs to keep its reply to the term's highest `message.id.number`.
 - **Keep the timers.** Call `retry` when a follower has been silent too long, even if it has
   answered everything. That's your heartbeat, and it makes up for a renewed reply that was lost.
+  Restart the timer at each reply, and allow more than a round trip. A search never ends if each of
+  its messages is given up on before the reply comes.
 - **Hold the elections,** and make one `Leader` for each term that you win. Append an entry of that
   term, since earlier ones are only committed along with it.
 - **On learning of a later term, stop leading, and stop renewing** replies to the old leader.
@@ -152,62 +154,75 @@ tests/cluster.tests has three replicas that do all of this, both with a `Leader`
 demo/main.stet leads by hand, and also applies and compacts. Run it with `stet run demo/main.stet`.
 
 ## What's proved
-- A `Leader` only commits through an entry of its own term that more than half of the replicas have
-  acknowledged, counting itself by what it has saved. It commits the highest index that has such a
-  majority, if that entry has its term.
-- A follower's acknowledged index never falls. It only rises to what a reply acknowledges, if that
-  reply is for this term and a message that was sent, and isn't past the log's end.
+A *rightful* leader has all that the follower has committed, and wherever the two have an entry with
+the same index and term, they have the same entries up to there.
+
+**The log**
+- No call replaces a committed entry or takes back a commit. Only a snapshot can take such an
+  entry's place.
+- A batch or a snapshot that matches the log leaves its entries as they were. A batch that conflicts
+  replaces them from the first conflict on, and keeps all those before it.
+- Terms never decrease along the log.
+- Only entries that are committed and saved are applied, and only applied ones are compacted.
+  `applied` never goes back, and only `mark_applied` moves it.
+- A call that's refused or fails changes nothing, and its error gives the true cause. A batch fails
+  only if its terms decrease, its indexes overflow or it conflicts with a committed entry.
+
+**Following**
+- `receive` changes the log, and answers or fails, just as `accept` or `install` would.
+- A rightful leader's batch or snapshot never fails, however late it comes and whatever either side
+  has compacted. The follower loses none of that leader's entries, and commits none that the leader
+  hasn't.
+- The follower takes all of that leader's batch if it follows an entry which the two share. After
+  any answer but a refusal, the entries that it holds through that position are the leader's.
 - A reply to a rightful leader acknowledges only that leader's entries, and only saved ones.
-  Renewed, it still acknowledges no more than is saved, and nothing if its entries have been
-  replaced. The follower's own saves, commits and compactions never stop a reply from being renewed.
+- A renewed reply acknowledges no more than is saved, and nothing if its entries have been replaced.
+  That's only tested when they're replaced by a leader's snapshot that ends past them.
+- The follower's own saves, commits and compactions never stop a reply from being renewed.
+
+**Leading**
+- A `Leader` finds the highest index that more than half of the replicas have acknowledged, counting
+  itself by what it has saved. It commits through there if that entry has its own term, and never
+  commits without such a majority for an entry of its own term.
+- A follower's acknowledged index never falls. It only rises to what a reply acknowledges, and only
+  if the reply answers a message that was sent in this term, and stays within the leader's log.
 - No follower has more than the window unanswered, or more than one message during a search. Nothing
   follows an unanswered snapshot, and no snapshot is the first message, or the first after a retry.
   Within those limits, a message goes just when there's a search, an entry or a commit to send.
-- `receive` changes the log, and answers or fails, just as `accept` or `install` would.
-- No call replaces a committed entry or takes back a commit. Only a snapshot can take such an
-  entry's place.
-- A batch that matches the log leaves its entries as they were, and so does a snapshot. A batch
-  that conflicts replaces them from the first conflict on, and keeps all those before it.
-- Whatever happens while a write is in flight, its notice is ignored if another entry has taken the
-  place of one of its own, even if that one has since come back. Only a notice raises `saved()`.
-- A notice from a log with another count of restarts answers false and changes nothing. So when each
-  restart has a higher count, no notice from before one counts after it, whatever either log did.
-- A notice from another log with the same count only counts if this log has the entry at which that
-  write ended, or a snapshot that may stand for it. It saves no further.
-- A log's own notice counts unless it's old news, or a batch or a leader's snapshot has since
-  replaced an uncommitted entry that it vouches for, or the write after a drop has brought one of
-  those entries again.
+- After a refusal, the search moves back, to an entry that the follower has or to an earlier term.
+  It skips no entry that both still hold, and only needs the snapshot if there's none to go back to.
+
+**Writes and notices**
 - The next write brings the snapshot if it's new, and every entry that's new or was replaced. After
   a drop, it brings just what "When a write fails" says.
+- Only a notice raises `saved()`.
+- A notice is ignored if an entry that it would save has been replaced since the write was handed
+  out, even if that entry has come back. A leader's snapshot, once installed, replaces every
+  uncommitted entry.
+- Any other notice of the log's own writes counts, unless it or a later one already has, or the
+  write after a drop has brought one of those entries again.
+- A notice from a log with another count of restarts answers false and changes nothing. So when each
+  restart has a higher count, no notice from before one counts after it.
+- A notice from another log with the same count can be taken for this log's own. But that needs this
+  log to have the write's last entry, or a snapshot that may stand for it, and it saves no further.
 - `mark_dropped` leaves the entries, the snapshot and what's saved, committed and applied as they
   were. It spoils no notice or reply, and a second call before the next write changes nothing.
 - However many writes were dropped, the whole log is saved once there's nothing left to write, and
   storage has done the later writes and given notice of the last.
-- Storage that follows the writes holds all that `saved()` says, as entries or in its snapshot.
-  Wherever a crash stops it, `restore` succeeds, and gives the start of a log that this one once
-  was, at least that long. That covers retries, drops at any step of a write, deleting compacted
-  entries, and repeated crashes.
+
+**Crashes**
+- Storage that follows the writes holds all that `saved()` says, as entries or in its snapshot. That
+  covers retries, drops at any step of a write, and deleting compacted entries.
+- Wherever and however often a crash stops that storage, `restore` succeeds and loses nothing that
+  was saved. It gives the first part of the log as it once was, and never a mix of two versions.
 - A restored log has its first entry at the index that you gave, or there's no log. If you read up
   to the first missing index, each entry is where storage had it, wherever you started.
-- Terms never decrease along the log.
-- After a refusal, the leader's next batch is further back, and skips no entry that both still hold.
-  It follows either an entry that the follower has, or one in an earlier term. The snapshot is only
-  needed if there's no earlier entry that both still hold.
-- A rightful leader's batch or snapshot never fails, however late it comes and whatever either side
-  has compacted. The follower loses none of that leader's entries, and commits none that the leader
-  hasn't. Unless it refuses, it has the leader's very entries through its answer's position, apart
-  from those in its snapshot. It takes all of a batch that follows an entry which the two share.
-- Only entries that are committed and saved are applied, and only applied ones are compacted.
-  A log's `applied` never goes back, and only `mark_applied` moves it.
-- A call that's refused or fails changes nothing, and its error gives the true cause. A batch fails
-  only if its terms decrease, its indexes overflow or it conflicts with a committed entry.
 
 ## Where the proofs stop
 - They're about one log, one `Leader`, or one message between two logs, and take it that you do
   your part.
-- A rightful leader is one that has all that the follower has committed, and the same entries up to
-  any position that the two share. Its own messages keep that so, but your elections have to make it
-  so in the first place.
+- A restart makes a new log, whose `committed` and `applied` go back to its snapshot.
+- Your elections have to choose a rightful leader. Its own messages are proved to keep it so.
 - They're checked for the types that this project uses, and the code never looks inside a command or
   a state. So it takes two entries with the same index and term to be the same. It trusts a
   snapshot's state, and that a leader's snapshot includes the entries committed here.
@@ -219,6 +234,7 @@ demo/main.stet leads by hand, and also applies and compacts. Run it with `stet r
 - That replicas agree and catch up, despite lost messages, late notices, torn or dropped writes and
   changes of leader.
 - That those proved steps add up, so that storage holds all that a `Leader` counts as acknowledged.
+- That `leader.acknowledged(follower)` returns the index that the leader counts for that follower.
 - That notices are handled quickly, with hundreds of thousands of writes in flight.
 - That messages and replies survive JSON, and the wording of errors.
 
