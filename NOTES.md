@@ -29,6 +29,8 @@
 15. No follower has more than the window unanswered, and each catches up once messages get through.
 16. However many writes were dropped, once storage has done the later ones and given notice, the
     whole log is saved.
+17. A program or a library can be released with the package in it, whatever its commands and states
+    are, and gives the same answers as when it's run.
 
 ## Other rules
 - A batch commits no further than its own last entry, whatever its sender has committed.

@@ -237,6 +237,8 @@ the same index and term, they have the same entries up to there.
 - That `leader.acknowledged(follower)` returns the index that the leader counts for that follower.
 - That notices are handled quickly, with hundreds of thousands of writes in flight.
 - That messages and replies survive JSON, and the wording of errors.
+- That a program or a library which adds the package releases, and answers as it does when it's run.
+  The scripts in test/ try that with several types of commands and states.
 
 Random calls are also compared with plain models of the log and the leader. Other costs are only
 measured, by the benchmark.
@@ -244,3 +246,5 @@ measured, by the benchmark.
 That the counts of writes and messages fit an Int is checked at run time, as is a batch's last
 index. Unless your call proves them, so are that a count of restarts, a batch's limit and a window
 are at least 1, and that you name one of the leader's followers. Each check panics if it fails.
+The package's other guards are proved never to fail, by `stet prove` in this project. Your release
+doesn't prove them again, so it keeps some as checks, and `stet add` counts those as unproved.

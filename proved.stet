@@ -1,5 +1,10 @@
 // Laws about several calls, each written as a function that makes them. This file is only here for
 // its proofs, and the package's users can't import it.
+
+// This covers the whole package, through the import below. It can't go in a module that users load,
+// since their releases would then have to prove the guards again, for their own types, and can't.
+must only panic explicitly
+
 import ./termlog {
   Batch, Entry, Index, Leader, LogError, Message, Outcome, Position, Reply, RestartCount, Snapshot,
   Term, TermLog, Write, WriteId,

@@ -5,8 +5,6 @@
 
 pub module
 
-must only panic explicitly
-
 import json { Json }
 import ./leading
 import ./saving

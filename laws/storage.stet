@@ -67,7 +67,11 @@ pub fn Replica.new(state: Text) -> Replica {
   Replica { snapshot: log.snapshot, run: Run.new(log) }
 }
 
-pub fn Replica.make(edit self, call: Call) { @run.make(call) }
+pub fn Replica.make(edit self, call: Call) {
+  require call is not :next_write | :mark_saved(_) | :mark_dropped
+
+  @run.make(call)
+}
 
 pub fn Replica.start_write(edit self) { @run.start_write() }
 
@@ -127,7 +131,8 @@ pub fn Replica.finish_write(edit self) {
 }
 
 fn has_entries_of(stored: Map<Int, Entry<Text>>, write: TextWrite) -> Bool {
-  every index in write.after + 1..=write.after + write.entries.size { stored.has(index) }
+  last = write.after.checked_add(write.entries.size) else panic("the log had these entries")
+  last == write.after or every index in write.after + 1..=last { stored.has(index) }
 }
 
 // Drops the unfinished writes, wherever the oldest has got to.
