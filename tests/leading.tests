@@ -65,14 +65,17 @@ fn Node.compact(edit self, through: Int) {
   @log.compact(through, "")
 }
 
+fn log_with_only_snapshot() -> TextLog {
+  TextLog.restore(Snapshot { last: at(5, 1), state: "five" }, [], first_index: 6, restarts: 1)
+}
+
 test "a term below the log's last can't lead" {
   expect lead(log_of([1, 2, 2]), term: 1) fails :term_decreases
   expect lead(log_of([1, 2, 2]), term: 2).leader.followers() == 2
 }
 
 test "a snapshot goes alone, and never straight after a retry" {
-  snapshot = Snapshot<Text> { last: at(5, 1), state: "five" }
-  var a = lead(TextLog.restore(snapshot, [], first_index: 6, restarts: 1), term: 2), b = log_of([])
+  var a = lead(log_with_only_snapshot(), term: 2), b = log_of([])
   a.append_and_save(1)
   refusal = answer(edit b, a.sends_one(to_b, "empty after 5:1"))
   expect refusal.outcome == :refused(at(0, 0))
@@ -116,6 +119,59 @@ test "a retry searches from the last message's end, and old replies then only ac
   a.sends_one(to_b, "empty after 4:1")
   a.hear(answer(edit b, p))
   expect a.leader.acknowledged(to_b) == 2 and a.leader.acknowledged(to_c) == 0
+  a.sends(to_b, [])
+}
+
+test "a reply to a search's earlier empty batch counts as the reply to its latest" {
+  var a = lead(log_of([]), term: 1, followers: 1), b = log_of([])
+  a.append_and_save(1)
+  p = a.sends_one(to_b, "empty after 0:0")
+  a.leader.retry(to_b)
+  q = a.sends_one(to_b, "empty after 0:0")
+
+  a.hear(answer(edit b, p))
+  entry = a.sends_one(to_b, "entry 1")
+  a.hear(answer(edit b, q))
+  a.sends(to_b, [])
+  a.hear(answer(edit b, entry))
+  expect a.log.committed == 1
+}
+
+test "so does a refusal, but not once its search is over" {
+  var a = lead(log_with_only_snapshot(), term: 2, followers: 1), b = log_of([])
+  a.append_and_save(1)
+  refusal_of_p = answer(edit b, a.sends_one(to_b, "empty after 5:1"))
+  a.leader.retry(to_b)
+  refusal_of_q = answer(edit b, a.sends_one(to_b, "empty after 5:1"))
+  expect [refusal_of_p, refusal_of_q].all(reply => reply.outcome == :refused(at(0, 0)))
+
+  a.hear(refusal_of_p)
+  snapshot = a.sends_one(to_b, "snapshot 5:1")
+  a.hear(refusal_of_q)
+  a.sends(to_b, [])
+
+  a.leader.retry(to_b)
+  r = a.sends_one(to_b, "empty after 5:1")
+  a.hear(refusal_of_q)
+  a.sends(to_b, [])
+
+  a.hear(answer(edit b, snapshot))
+  expect a.leader.acknowledged(to_b) == 5
+  a.sends(to_b, [])
+  a.hear(answer(edit b, r))
+  a.sends_one(to_b, "entry 6")
+}
+
+test "a retry while streaming starts a new search, which the batches' replies don't end" {
+  var a = lead(log_of([]), term: 1, followers: 1), b = log_of([])
+  a.append_and_save(5)
+  a.hear(answer(edit b, a.sends_one(to_b, "empty after 0:0")))
+  batches = a.sends(to_b, ["entries 1 to 2", "entries 3 to 4"])
+  a.leader.retry(to_b)
+  a.sends_one(to_b, "empty after 4:1")
+
+  a.hear(answer(edit b, batches[0]))
+  expect a.leader.acknowledged(to_b) == 2 and a.log.committed == 2
   a.sends(to_b, [])
 }
 

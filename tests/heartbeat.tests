@@ -1,0 +1,78 @@
+// A leader retries on a fixed beat, over a link that takes time and loses nothing. Times are in ms.
+import termlog { Leader, Message, Reply }
+import ./logs { TextLog, log_of, save }
+
+type Packet = message(Message<Text, Text>) | reply(Reply)
+
+data InFlight { arrives_at: Int, packet: Packet }
+
+data Link {
+  log: TextLog,
+  leader: Leader,
+  follower: TextLog,
+  one_way: Int,
+  retry_every: Int,
+  now: Int = 0,
+  in_flight: Deque<InFlight> = Deque(),
+  first_entry_sent_at: Int? = none,
+}
+
+fn Link.post(edit self, take packet: Packet) {
+  @in_flight.push_back(InFlight { arrives_at: @now + @one_way, packet })
+}
+
+fn Link.send_all(edit self) {
+  while @leader.next_message(@log, 0) is some(message) {
+    if message.body is :batch(batch) and not batch.entries.is_empty() {
+      @first_entry_sent_at = @first_entry_sent_at else @now
+    }
+
+    @post(:message(message))
+  }
+}
+
+fn Link.deliver(edit self, packet: Packet) {
+  match packet {
+    :message(message) => {
+      reply = @follower.receive(message)
+      save(edit @follower)
+      @post(:reply(@follower.renew(reply)))
+    }
+    :reply(reply) => {
+      @leader.take_reply(edit @log, reply)
+      @send_all()
+    }
+  }
+}
+
+// Runs until the leader has committed its whole log, or the time is up.
+fn Link.run(edit self, until: Int) {
+  @send_all()
+  while @log.committed < @log.last().index and @now < until {
+    @now += 1
+    if @now % @retry_every == 0 {
+      @leader.retry(0)
+      @send_all()
+    }
+
+    while @in_flight.first()?.arrives_at == @now and @in_flight.pop_front() is some(next) {
+      @deliver(next.packet)
+    }
+  }
+}
+
+// When the leader sends its only entry and when it commits it, if it retries every 50 ms.
+fn time_one_entry(one_way: Int) -> (Int?, Int) {
+  var log = log_of([])
+  leader = Leader.new(log, term: 1, followers: 1, max_entries: 2, window: 2)
+  _ = log.append(1, "by 1")
+  save(edit log)
+  var link = Link { log, leader, follower: log_of([]), one_way, retry_every: 50 }
+  link.run(until: 20_000)
+  (link.first_entry_sent_at, link.now)
+}
+
+test "retries that come faster than replies don't delay an entry" {
+  expect time_one_entry(one_way: 30) == (some(60), 120)
+  expect time_one_entry(one_way: 500) == (some(1000), 2000)
+}
