@@ -1,6 +1,7 @@
 // A leader retries on a fixed beat, over a link that takes time and loses nothing. Times are in ms.
+import random
 import termlog { Leader, Message, Reply }
-import ./logs { TextLog, log_of, save }
+import ./logs { TextLog, diverged_from, log_of, pick_terms, save }
 
 type Packet = message(Message<Text, Text>) | reply(Reply)
 
@@ -75,4 +76,31 @@ fn time_one_entry(one_way: Int) -> (Int?, Int) {
 test "retries that come faster than replies don't delay an entry" {
   expect time_one_entry(one_way: 30) == (some(60), 120)
   expect time_one_entry(one_way: 500) == (some(1000), 2000)
+}
+
+test "any follower catches up in a time that doesn't depend on how often it's retried" (seed: u32) {
+  var rng = random.new(seed)
+  terms = pick_terms(edit rng, [1, 3, 5, 7])
+  follower = diverged_from(edit rng, terms)
+  var log = log_of(terms)
+  log.commit(log.last())
+  log.mark_applied(log.committed)
+  log.compact(rng.between(0, log.applied), "")
+
+  leader = Leader.new(log, term: 9, followers: 1, rng.between(1, 4), window: rng.between(1, 4))
+  for _ in 0..rng.between(1, 20) { _ = log.append(9, "by 9") }
+  save(edit log)
+
+  // Each refusal, the snapshot, the search's end and each window of batches takes a round trip. A
+  // retry that comes during one may add another.
+  refusals = Set.of(terms).size
+  windows = log.entries.size.ceil_div(leader.max_entries * leader.window)
+  one_way = rng.between(1, 30)
+  round_trip = 2 * one_way
+  retry_every = rng.between(1, if rng.chance(0.5) { 3 } else { 2 * round_trip })
+
+  var link = Link { log, leader, follower, one_way, retry_every }
+  link.run(until: 2 * round_trip * (refusals + 2 + windows))
+  expect link.log.committed == log.last().index
+  expect link.follower.last() == log.last() and link.follower.saved() == log.last().index
 }

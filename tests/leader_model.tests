@@ -1,8 +1,8 @@
 // Runs a Leader beside a plain model of it, while messages and replies are lost, repeated,
 // reordered and forged.
 import random { Rng }
-import termlog { Batch, Body, Leader, Message, MessageId, Position, Reply, Term }
-import ./logs { TextLog, at, log_of, save }
+import termlog { Batch, Body, Leader, Message, MessageId, Position, Reply }
+import ./logs { TextLog, at, diverged_from, log_of, pick_terms, save }
 
 const leader_term = 9
 
@@ -104,22 +104,11 @@ data World {
   replies: List<Reply> = [],
 }
 
-fn pick_terms(edit rng: Rng, choices: [Term]) -> List<Term> {
-  choices.flat_map(term => List.filled(rng.below(3), term))
-}
-
-// Each follower has the start of the leader's log, and then a tail from other leaders.
 fn World.new(seed: u32) -> World {
   var rng = random.new(seed)
   terms = pick_terms(edit rng, [1, 3, 5, 7])
   log = log_of(terms)
-  followers = List.filled_by(rng.below(5), _ => {
-    shared = terms[..rng.between(0, terms.size)]
-    log_of(
-      shared + pick_terms(edit rng, [2, 4, 6, 8]).filter(term => term > (shared.last() else 0))
-    )
-  })
-
+  followers = List.filled_by(rng.below(5), _ => diverged_from(edit rng, terms))
   max_entries = rng.between(1, 4)
   window = rng.between(1, 4)
   leader = Leader.new(log, leader_term, followers.size, max_entries, window)

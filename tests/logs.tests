@@ -1,4 +1,5 @@
 // Small logs for the tests of leading and replying.
+import random { Rng }
 import termlog { Batch, Entry, Index, Position, Term, TermLog }
 
 pub type TextLog = TermLog<Text, Text>
@@ -23,4 +24,14 @@ pub fn log_of(terms: [Term]) -> TextLog {
 
 pub fn save(edit log: TextLog) {
   if log.next_write() is some(write) { log.mark_saved(write.id) }
+}
+
+pub fn pick_terms(edit rng: Rng, choices: [Term]) -> List<Term> {
+  choices.flat_map(term => List.filled(rng.below(3), term))
+}
+
+// A log that has the first few of these odd terms, and then a tail from other leaders.
+pub fn diverged_from(edit rng: Rng, terms: [Term]) -> TextLog {
+  shared = terms[..rng.between(0, terms.size)]
+  log_of(shared + pick_terms(edit rng, [2, 4, 6, 8]).filter(term => term > (shared.last() else 0)))
 }
