@@ -6,6 +6,11 @@
   stored entries after its start. If an earlier write's notice came later still and saved those, a
   crash could lose them, against rule 9. So once that write is handed out, the notice of an earlier
   one that ends past its start is ignored. Those entries are saved by the new write's notice.
+- Should a reply end a search if it comes after a retry, but before that retry's empty batch has been
+  asked for? The retry has given up on the search's latest batch, so none is unanswered, and the
+  reply only acknowledges. That keeps the first message after a retry an empty batch. But a caller
+  who always retries, then takes replies, and only then asks for messages never ends a search.
+  README.md says to ask straight after each retry and each reply.
 
 ## Rules that always hold
 1. A committed entry is never replaced.
@@ -26,7 +31,8 @@
     or after it.
 14. However replies are lost, repeated or reordered, a follower's acknowledged index never falls,
     and never passes what it has saved of this leader's log.
-15. No follower has more than the window unanswered, and each catches up once messages get through.
+15. No follower has more than the window unanswered, and each catches up once messages get through,
+    however often the caller retries.
 16. However many writes were dropped, once storage has done the later ones and given notice, the
     whole log is saved.
 17. A program or a library can be released with the package in it, whatever its commands and states
@@ -50,14 +56,17 @@
 - A commit, an apply or a compaction that's already been overtaken is ignored.
 - A follower's next message is built from its place: at first the log's end when leading began, then
   the end of the last message sent, or a refusal's hint.
-- A search sends one empty batch at a time, and any reply but a refusal ends it. It starts when
-  leading does, on a refusal, and on a retry, even if nothing was unanswered.
+- A search sends one empty batch at a time, and any reply but a refusal ends it. A new one starts
+  when leading does, on a refusal that counts, and on a retry while a snapshot is unanswered or
+  while streaming, even if nothing was unanswered.
+- A retry during a search sends another empty batch, in the same search. While a search's latest
+  empty batch is unanswered, a reply or a refusal to an earlier one counts as the latest's.
 - Outside a search, an empty batch only goes if the leader has committed further than its last
   message said. A snapshot says that its own last entry is committed.
 - Nothing follows a snapshot until it's answered or given up on. A follower's first message, and its
   first after a retry, is never the snapshot, but an empty batch after the snapshot's last entry.
-- A reply answers its own message and all earlier ones, and a refusal gives up on the later ones. A
-  reply to a message that's answered or given up on counts only for what it acknowledges.
+- A reply answers its own message and all earlier ones, and a refusal gives up on the later ones. Any
+  other reply to a message that's answered or given up on counts only for what it acknowledges.
 - A reply changes nothing, and so commits nothing, if it's for another term, names a message that
   was never sent, or acknowledges past the log's end.
 - A refusal acknowledges nothing, whatever its `acknowledged` says.

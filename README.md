@@ -49,7 +49,7 @@ fn main() {
 | `log.renew(reply)` | Brings a reply up to date after a save. |
 | `leader.take_reply(edit log, reply)` | Takes a reply, however late or repeated, and commits what it can. |
 | `leader.commit(edit log)` | Commits what a majority has saved, if that ends in the leader's own term. |
-| `leader.retry(follower)` | Gives up on a silent follower's unanswered messages, and searches again. |
+| `leader.retry(follower)` | Gives up on a silent follower's unanswered messages, and starts a search or goes on with one. |
 | `acknowledged(follower)`, `term`, `followers()`, `max_entries`, `window` | Read the leader. |
 
 The leader first searches, with one empty batch at a time, for an entry that the follower shares.
@@ -58,16 +58,22 @@ at 100 to a batch take two round trips. A refusal starts another search. The sna
 to a follower that has replied since leading began and since its last retry, and nothing follows it
 until it's answered or given up on.
 
+A retry during a search sends another empty batch, but it's still the same search. While the latest
+is unanswered, a reply to any of that search's batches counts as its reply, even a refusal. Any
+other retry starts a new search, and replies to earlier messages then only acknowledge.
+
 `Message` and `Reply` work with `json.encode` and `json.decode`, alone or inside a type of yours.
 
-- **Ask for messages until you get none,** after each append, commit, reply and retry.
+- **Ask for messages until you get none,** after each append, commit, reply and retry. Don't put
+  that off past a follower's next reply or retry. A search can't end on a reply that comes between a
+  retry and its empty batch, and a retry straight after the reply that ends one starts another.
 - **Call `leader.commit` after the leader's own save.**
 - **Renew a follower's reply after each save,** and send it again. It may reply before it saves, and
   only needs to keep its reply to the term's highest `message.id.number`.
 - **Keep the timers.** Call `retry` when a follower has been silent too long, even if it has
   answered everything. That's your heartbeat, and it makes up for a renewed reply that was lost.
-  Restart the timer at each reply, and allow more than a round trip. A search never ends if each of
-  its messages is given up on before the reply comes.
+  A follower catches up however short the timer is. But each retry pauses the stream for a round
+  trip, so it's fastest to restart the timer at each reply, and allow more than a round trip.
 - **Hold the elections,** and make one `Leader` for each term that you win. Append an entry of that
   term, since earlier ones are only committed along with it.
 - **On learning of a later term, stop leading, and stop renewing** replies to the old leader.
@@ -233,6 +239,7 @@ the same index and term, they have the same entries up to there.
 ## What's only tested
 - That replicas agree and catch up, despite lost messages, late notices, torn or dropped writes and
   changes of leader.
+- That a follower catches up in a bounded number of round trips, however often it's retried.
 - That those proved steps add up, so that storage holds all that a `Leader` counts as acknowledged.
 - That `leader.acknowledged(follower)` returns the index that the leader counts for that follower.
 - That notices are handled quickly, with hundreds of thousands of writes in flight.

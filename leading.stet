@@ -7,7 +7,7 @@ import ./termlog {
 pub type Limit = Int where it >= 1
 
 type Phase =
-  | first_probe  // A search that nothing has been heard from, so the snapshot may not be needed.
+  | first_probe  // A search with no reply since it began or was retried, so no snapshot goes yet.
   | searching    // A search from a refusal's hint.
   | streaming
   | snapshot_sent  // The latest message is the snapshot, and it's unanswered.
@@ -21,10 +21,12 @@ data Peer {
   sent: Int = 0,
   // The messages through this number are answered or given up on.
   settled: Int = 0,
+  // The latest search began after this message.
+  before_search: Int = 0,
   // How far the latest message said that the leader had committed.
   told_committed: Index = 0,
   acknowledged: Index = 0,
-} where 0 <= settled <= sent
+} where 0 <= before_search <= settled <= sent
 
 // One term's leader. It doesn't hold the log, so pass the same one to each call.
 pub type Leader {
@@ -116,6 +118,7 @@ pub fn Leader.next_message<Command: Owned + Copy, State: Owned + Copy>(
     message.id == MessageId { term: @term, follower, number: @peers[follower].sent }
       and @peers[follower].sent == was.sent + 1
       and @peers[follower].settled == was.settled
+      and @peers[follower].before_search == was.before_search
   }
 
   claim if result?.body is some(:batch(batch)) {
@@ -188,21 +191,21 @@ fn Peer.note_sent(edit self, end: Position, committed: Index) {
 }
 
 // Says that this follower has been silent too long. That gives up on its unanswered messages, and
-// starts a search from its place, so its next message also serves as a heartbeat.
+// searches from its place, so its next message also serves as a heartbeat. A search that's under
+// way goes on, so once that message is sent, a reply to any of the search's messages will do.
 pub fn Leader.retry(edit self, follower: Int) {
   require 0 <= follower < @followers()
 
   spec was = (old @peers)[follower]
+  spec before_search = if was.is_searching() { was.before_search } else { was.sent }
 
-  claim @peers[follower] == Peer { ..was, phase: :first_probe, settled: was.sent }
+  claim @peers[follower] == Peer { ..was, phase: :first_probe, settled: was.sent, before_search }
   claim @only_changed(old self, follower)
 
-  @peers[follower].start_search(:first_probe)
-}
-
-fn Peer.start_search(edit self, phase: Phase) {
-  @settled = @sent
-  @phase = phase
+  edit peer = @peers[follower]
+  peer.settled = peer.sent
+  if peer.phase is :streaming | :snapshot_sent { peer.before_search = peer.sent }
+  peer.phase = :first_probe
 }
 
 // Takes a follower's reply, however late or repeated, and then does as `commit` does. It changes
@@ -228,14 +231,17 @@ pub fn Leader.take_reply<Command: Owned, State: Owned>(
   claim if counts {
     was = (old @peers)[follower]
     acknowledged = max(was.acknowledged, reply.acknowledged)
+    number = if was.search_awaits(reply.to.number) { was.sent } else { reply.to.number }
     @peers[follower] == match reply.outcome {
-      :refused(_) if reply.to.number <= was.settled => was
-      :refused(hint) => Peer { ..was, place: hint, phase: :searching, settled: was.sent }
-      _ if reply.to.number <= was.settled => Peer { ..was, acknowledged }
-      _ if was.phase == :snapshot_sent and reply.to.number < was.sent => {
-        Peer { ..was, acknowledged, settled: reply.to.number }
+      :refused(_) if number <= was.settled => was
+      :refused(hint) => {
+        Peer { ..was, place: hint, phase: :searching, settled: was.sent, before_search: was.sent }
       }
-      _ => Peer { ..was, acknowledged, settled: reply.to.number, phase: :streaming }
+      _ if number <= was.settled => Peer { ..was, acknowledged }
+      _ if was.phase == :snapshot_sent and number < was.sent => {
+        Peer { ..was, acknowledged, settled: number }
+      }
+      _ => Peer { ..was, acknowledged, settled: number, phase: :streaming }
     }
   }
 
@@ -252,15 +258,21 @@ fn Peer.take_reply(edit self, reply: Reply) {
   require reply.to.number <= @sent
 
   if reply.outcome is not :refused(_) { @acknowledged = max(@acknowledged, reply.acknowledged) }
-  if reply.to.number <= @settled { return }
+
+  // Any of a search's replies answers its latest message, or quick retries would keep it going.
+  is_of_search = @phase is :first_probe | :searching and reply.to.number > @before_search
+  number = if is_of_search { @sent } else { reply.to.number }
+  if number <= @settled { return }
 
   if reply.outcome is :refused(hint) {
     @place = hint
-    @start_search(:searching)
+    @phase = :searching
+    @settled = @sent
+    @before_search = @sent
   } else {
-    @settled = reply.to.number
+    @settled = number
 
-    // A search has only the one message, but a snapshot may have followed the one that's answered.
+    // A snapshot may have followed the message that's answered.
     if @settled == @sent { @phase = :streaming }
   }
 }
@@ -314,6 +326,11 @@ proof fn count_from_sorted(sorted: [Int], at: Int, bound: Int) {
 spec fn Peer.unanswered(self) -> Int { @sent - @settled }
 
 spec fn Peer.is_searching(self) -> Bool { @phase is :first_probe | :searching }
+
+// This message is one of a search's empty batches, and the latest of those is unanswered.
+spec fn Peer.search_awaits(self, number: Int) -> Bool {
+  @is_searching() and @unanswered() > 0 and @before_search < number <= @sent
+}
 
 spec fn Leader.only_changed(self, before: Leader, follower: Int) -> Bool {
   @peers.size == before.peers.size

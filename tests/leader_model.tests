@@ -15,6 +15,8 @@ data ModelPeer {
   is_first: Bool = true,
   sent: List<Sent> = [],
   unanswered: List<Sent> = [],
+  // The numbers of the latest search's empty batches.
+  search: List<Int> = [],
   acknowledged: Int = 0,
 }
 
@@ -45,6 +47,7 @@ fn Model.next_message(edit self, log: TextLog, follower: Int) -> Message<Text, T
   number = peer.sent.size + 1
   peer.sent.push(Sent { number, body })
   peer.unanswered.push(Sent { number, body })
+  if peer.is_searching and body is :batch(_) { peer.search.push(number) }
   peer.is_first = false
   end = match body {
     :batch(batch) => batch.after.index + batch.entries.size
@@ -57,6 +60,10 @@ fn Model.next_message(edit self, log: TextLog, follower: Int) -> Message<Text, T
 
 fn Model.retry(edit self, follower: Int) {
   edit peer = @peers[follower]
+  if not peer.is_searching or peer.unanswered.any(sent => sent.body is :snapshot(_)) {
+    peer.search = []
+  }
+
   peer.unanswered = []
   peer.is_searching = true
   peer.is_first = true
@@ -67,12 +74,18 @@ fn Model.take_reply(edit self, log: TextLog, reply: Reply) {
   edit peer = @peers.get(reply.to.follower) else return
   if not peer.sent.any(sent => sent.number == reply.to.number) { return }
 
-  if peer.unanswered.any(sent => sent.number == reply.to.number) {
-    peer.unanswered.retain(sent => sent.number > reply.to.number)
+  var number = reply.to.number
+  if peer.search.has(number) and peer.search.last() is some(latest) {
+    if peer.unanswered.any(sent => sent.number == latest) { number = latest }
+  }
+
+  if peer.unanswered.any(sent => sent.number == number) {
+    peer.unanswered.retain(sent => sent.number > number)
     peer.is_searching = false
     if reply.outcome is :refused(hint) {
       peer.unanswered = []
       peer.is_searching = true
+      peer.search = []
       peer.place = hint
     }
   }

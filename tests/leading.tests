@@ -162,6 +162,19 @@ test "so does a refusal, but not once its search is over" {
   a.sends_one(to_b, "entry 6")
 }
 
+test "a reply that comes between a retry and its empty batch only acknowledges" {
+  var a = lead(log_with_only_snapshot(), term: 2), b = each(log_of([]), log_with_only_snapshot())
+  a.append_and_save(1)
+  reply = answer(edit b, a.sends_one(to_b, "empty after 5:1"))
+  a.leader.retry(to_b)
+  a.hear(reply)
+  expect a.leader.acknowledged(to_b) == b.saved()
+  a.sends_one(to_b, "empty after 5:1")
+
+  a.hear(reply)
+  a.sends_one(to_b, if reply.outcome is :refused(_) { "snapshot 5:1" } else { "entry 6" })
+}
+
 test "a retry while streaming starts a new search, which the batches' replies don't end" {
   var a = lead(log_of([]), term: 1, followers: 1), b = log_of([])
   a.append_and_save(5)
