@@ -195,6 +195,9 @@ the same index and term, they have the same entries up to there.
 - No follower has more than the window unanswered, or more than one message during a search. Nothing
   follows an unanswered snapshot, and no snapshot is the first message, or the first after a retry.
   Within those limits, a message goes just when there's a search, an entry or a commit to send.
+- However many retries come first, each with its empty batch, the reply to any empty batch of a
+  search that's under way ends that search. The leader then streams, or goes on from a refusal's
+  hint.
 - After a refusal, the search moves back, to an entry that the follower has or to an earlier term.
   It skips no entry that both still hold, and only needs the snapshot if there's none to go back to.
 

@@ -121,6 +121,11 @@ pub fn Leader.next_message<Command: Owned + Copy, State: Owned + Copy>(
       and @peers[follower].before_search == was.before_search
   }
 
+  // A search waits for the reply to each empty batch that it sends.
+  claim if result is some(message) and message.body is :batch(_) and was.is_searching() {
+    @search_awaits(message.id)
+  }
+
   claim if result?.body is some(:batch(batch)) {
     from = batch.after.index - log.snapshot.last.index
     count = if was.is_searching() { 0 } else { @max_entries }
@@ -330,6 +335,18 @@ spec fn Peer.is_searching(self) -> Bool { @phase is :first_probe | :searching }
 // This message is one of a search's empty batches, and the latest of those is unanswered.
 spec fn Peer.search_awaits(self, number: Int) -> Bool {
   @is_searching() and @unanswered() > 0 and @before_search < number <= @sent
+}
+
+internal spec fn Leader.search_awaits(self, id: MessageId) -> Bool {
+  id.term == @term and @peers.get(id.follower) is some(peer) and peer.search_awaits(id.number)
+}
+
+// The follower's next message needn't wait, and is built from a refusal's hint, or else streams.
+internal spec fn Leader.goes_on_from(self, reply: Reply) -> Bool {
+  @peers.get(reply.to.follower) is some(peer) and peer.unanswered() == 0 and match reply.outcome {
+    :refused(hint) => peer.phase == :searching and peer.place == hint
+    _ => peer.phase == :streaming
+  }
 }
 
 spec fn Leader.only_changed(self, before: Leader, follower: Int) -> Bool {

@@ -10,7 +10,7 @@ import ./termlog {
   Term, TermLog, Write, WriteId,
 }
 
-part laws/sending, laws/replying, laws/writes, laws/storage
+part laws/sending, laws/replying, laws/searching, laws/writes, laws/storage
 
 pub type TextLog = TermLog<Text, Text>
 

@@ -107,6 +107,15 @@ test "the proof's follower catches up, whatever either side has compacted" {
   expect follower.entries == history.entries[follower.snapshot.last.index..]
 }
 
+test "the proof's search can be retried, and then answered or refused" {
+  var log = log_of([1, 1]), follower = log_of(each([1], [1, 1]))
+  var leader = Leader.new(log, term: 2, followers: 1, max_entries: 1, window: 1)
+  _ = log.append(2, "by 2")
+  reply = follower.receive(leader.next_message(log, 0) else panic("it searches first"))
+  reply_after_retries(edit leader, edit log, reply, retries: each(0, 3))
+  expect leader.next_message(log, 0)?.body is some(:batch(batch)) and batch.after == follower.last()
+}
+
 test "the proof's leader gets replies, which can be renewed after other calls" {
   history = log_of([1, 3, 3])
   var log = log_of([1, 3, 3], compacted: each(0, 2)), follower = log_of([1, 2])
