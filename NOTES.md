@@ -32,7 +32,7 @@
 14. However replies are lost, repeated or reordered, a follower's acknowledged index never falls,
     and never passes what it has saved of this leader's log.
 15. No follower has more than the window unanswered, and each catches up once messages get through,
-    however often the caller retries.
+    however often the caller retries, so long as compaction doesn't keep passing it.
 16. However many writes were dropped, once storage has done the later ones and given notice, the
     whole log is saved.
 17. A program or a library can be released with the package in it, whatever its commands and states

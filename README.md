@@ -74,6 +74,10 @@ other retry starts a new search, and replies to earlier messages then only ackno
   answered everything. That's your heartbeat, and it makes up for a renewed reply that was lost.
   A follower catches up however short the timer is. But each retry pauses the stream for a round
   trip, so it's fastest to restart the timer at each reply, and allow more than a round trip.
+- **Compact no further than each follower has acknowledged,** as `leader.acknowledged` tells you. A
+  follower only catches up if compaction doesn't keep passing it. Otherwise one lost batch can leave
+  it on snapshots for as long as the load lasts, each out of date when it arrives. But a dead
+  follower would then hold compaction back for good, so set a limit on how far you let the log grow.
 - **Hold the elections,** and make one `Leader` for each term that you win. Append an entry of that
   term, since earlier ones are only committed along with it.
 - **On learning of a later term, stop leading, and stop renewing** replies to the old leader.
@@ -242,7 +246,8 @@ the same index and term, they have the same entries up to there.
 ## What's only tested
 - That replicas agree and catch up, despite lost messages, late notices, torn or dropped writes and
   changes of leader.
-- That a follower catches up in a bounded number of round trips, however often it's retried.
+- That a follower catches up in a bounded number of round trips, however often it's retried, while
+  compaction waits for it.
 - That those proved steps add up, so that storage holds all that a `Leader` counts as acknowledged.
 - That `leader.acknowledged(follower)` returns the index that the leader counts for that follower.
 - That notices are handled quickly, with hundreds of thousands of writes in flight.

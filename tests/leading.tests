@@ -111,6 +111,23 @@ test "a snapshot may follow a batch, whose reply doesn't answer it" {
   a.sends_one(to_b, "entry 7")
 }
 
+test "a follower needs another snapshot only if compaction has passed it" {
+  var a = lead(log_with_only_snapshot(), term: 2), b = log_of([]), c = log_with_only_snapshot()
+  a.hear(answer(edit b, a.sends_one(to_b, "empty after 5:1")))
+  snapshot = a.sends_one(to_b, "snapshot 5:1")
+
+  a.append_and_save(2)
+  a.hear(answer(edit c, a.sends_one(to_c, "empty after 5:1")))
+  a.hear(answer(edit c, a.sends_one(to_c, "entries 6 to 7")))
+  expect a.log.committed == 7
+  a.log.mark_applied(7)
+
+  waits = each(false, true)
+  a.log.compact(if waits { a.leader.acknowledged(to_b) } else { 7 }, "")
+  a.hear(answer(edit b, snapshot))
+  a.sends_one(to_b, if waits { "entries 6 to 7" } else { "snapshot 7:2" })
+}
+
 test "a retry searches from the last message's end, and old replies then only acknowledge" {
   var (a, b, p, q) = start_streaming()
   refusal = answer(edit b, q)
