@@ -38,6 +38,9 @@
 17. A program or a library can be released with the package in it, whatever its commands and states
     are, and gives the same answers as when it's run.
 
+These rely on the caller's part in README.md. So every replica starts in the same state, each
+follower is a replica of its own, and one that has lost its storage only joins as a new member.
+
 ## Other rules
 - A batch commits no further than its own last entry, whatever its sender has committed.
 - A batch may start inside the snapshot. Its entries there are taken to match, unless one has a term

@@ -82,6 +82,8 @@ other retry starts a new search, and replies to earlier messages then only ackno
   term, since earlier ones are only committed along with it.
 - **On learning of a later term, stop leading, and stop renewing** replies to the old leader.
 - **Turn away a deposed leader** before its message reaches `receive`.
+- **Send each follower's messages to a replica of its own.** One that gets the messages of two
+  followers is counted twice, so a minority could commit.
 - **Handle changes of membership.** A `Leader` has the same followers for all of its term.
 
 ## The log's calls
@@ -138,8 +140,13 @@ step deletes those entries. Its own notice saves them.
   for good, and before you give it another write. That includes any that you've taken from
   `next_write` and not yet passed on.
 - **On a restart, drop the old log's unfinished writes.** Its notices may still come.
-- **Start with `new` only once.** Every later start goes through `restore`, even if storage is
-  empty, since a log from `new` always has a count of restarts of 0.
+- **Start every replica in the same state.** The snapshot at index 0 is never sent, so replicas that
+  give `new` different states take the same entries, and disagree for good, with no error.
+- **Start with `new` only once.** Every later start goes through `restore`, even if nothing has been
+  stored yet, since a log from `new` always has a count of restarts of 0.
+- **Never bring back a replica that has lost its storage as itself.** It has to join as a new
+  member. A leader goes on counting what it acknowledged, and could commit an entry that only the
+  leader holds.
 - **Give `restore` a higher count at each restart,** from 1 up. If you keep the count in storage,
   make it durable before the log's first write. If you use a count twice, the new log can take an
   old notice for that of a write of its own which ends at the same entry, and has as many writes
