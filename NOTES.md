@@ -1,11 +1,6 @@
 # Notes
 
 ## Open questions
-- Is it all right that one kind of notice stops counting after a drop? The ticket on dropped writes
-  says that notices count as before. But the write that makes up for a drop begins by deleting the
-  stored entries after its start. If an earlier write's notice came later still and saved those, a
-  crash could lose them, against rule 9. So once that write is handed out, the notice of an earlier
-  one that ends past its start is ignored. Those entries are saved by the new write's notice.
 - Should a reply end a search if it comes after a retry, but before that retry's empty batch has been
   asked for? The retry has given up on the search's latest batch, so none is unanswered, and the
   reply only acknowledges. That keeps the first message after a retry an empty batch. But a caller
@@ -37,6 +32,8 @@
     whole log is saved.
 17. A program or a library can be released with the package in it, whatever its commands and states
     are, and gives the same answers as when it's run.
+18. Once the write that makes up for a drop is handed out, an earlier notice that ends past its
+    start is ignored.
 
 These rely on the caller's part in README.md. So every replica starts in the same state, each
 follower is a replica of its own, and one that has lost its storage only joins as a new member.

@@ -219,8 +219,9 @@ the same index and term, they have the same entries up to there.
 - A notice is ignored if an entry that it would save has been replaced since the write was handed
   out, even if that entry has come back. A leader's snapshot, once installed, replaces every
   uncommitted entry.
-- Any other notice of the log's own writes counts, unless it or a later one already has, or the
-  write after a drop has brought one of those entries again.
+- Once the write that makes up for a drop is handed out, an earlier notice that ends past its start
+  is ignored.
+- Any other notice of the log's own writes counts, unless it or a later one already has.
 - A notice from a log with another count of restarts answers false and changes nothing. So when each
   restart has a higher count, no notice from before one counts after it.
 - A notice from another log with the same count can be taken for this log's own. But that needs this

@@ -168,6 +168,15 @@ test "a notice is ignored once its entries have been handed out again" {
   expect log.mark_saved(again) and log.saved() == 3
 }
 
+test "even if the new write brings just the same entries" {
+  var log = TextLog.new("")
+  first = append_and_write(edit log)
+  log.mark_dropped()
+  second = writes(edit log, after: 0, [1])
+  expect not log.mark_saved(first) and log.saved() == 0
+  expect log.mark_saved(second) and log.saved() == 1
+}
+
 test "it still counts if it ends where the new write starts" {
   var log = compacted_log()
   finished = writes(edit log, after: 3, [], own)
