@@ -1,7 +1,7 @@
 # Notes
 
 ## Open questions
-- Should a reply end a search if it comes after a retry, but before that retry's empty batch has been
+- Should a reply end a search if it comes after a retry, but before that retry's empty batch is
   asked for? The retry has given up on the search's latest batch, so none is unanswered, and the
   reply only acknowledges. That keeps the first message after a retry an empty batch. But a caller
   who always retries, then takes replies, and only then asks for messages never ends a search.
@@ -65,8 +65,9 @@ follower is a replica of its own, and one that has lost its storage only joins a
   message said. A snapshot says that its own last entry is committed.
 - Nothing follows a snapshot until it's answered or given up on. A follower's first message, and its
   first after a retry, is never the snapshot, but an empty batch after the snapshot's last entry.
-- A reply answers its own message and all earlier ones, and a refusal gives up on the later ones. Any
-  other reply to a message that's answered or given up on counts only for what it acknowledges.
+- A reply answers its own message and all earlier ones, and a refusal gives up on the later ones.
+  Apart from a search's own, as above, a reply to a message that's answered or given up on counts only
+  for what it acknowledges.
 - A reply changes nothing, and so commits nothing, if it's for another term, names a message that
   was never sent, or acknowledges past the log's end.
 - A refusal acknowledges nothing, whatever its `acknowledged` says.
