@@ -320,6 +320,7 @@ proof fn count_from_sorted(sorted: [Int], at: Int, bound: Int) {
   claim (sorted.count(each => each >= bound) >= sorted.size - at) == (sorted[at] >= bound)
 
   if sorted[at] >= bound {
+    // Every item from there on reaches the bound too.
     prove sorted[at..].count(each => each >= bound) == sorted.size - at
   } else {
     count_join(sorted[..at + 1], sorted[at + 1..], each => each >= bound)
