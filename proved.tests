@@ -1,6 +1,5 @@
 // A law would also hold if its steps could never be taken, so these take them.
-
-fn entry(term: Term, command: Text) -> Entry<Text> { Entry { term, command } }
+import ./tests/support/logs { at, compact_through, entry, restored_log }
 
 test "the proof's storage can finish its writes, and drop what's compacted" {
   var replica = Replica.new("")
@@ -12,7 +11,7 @@ test "the proof's storage can finish its writes, and drop what's compacted" {
   replica.give_notice(0)
   expect replica.run.log.saved() == 2
 
-  replica.make(:commit(Position { index: 2, term: 1 }))
+  replica.make(:commit(at(2, 1)))
   replica.make(:mark_applied(2))
   replica.make(:compact(1, "a"))
   replica.start_write()
@@ -78,22 +77,14 @@ test "the proof's storage can drop its writes at any step, and then save the who
   expect replica.run.log.entries == [entry(1, "a"), entry(1, "b")]
 }
 
-fn log_of(terms: [Term], compacted: Index = 0) -> TextLog {
-  entries = terms.map(term => entry(term, "by {term}"))
-  var log = TextLog.restore(TextLog.new("").snapshot, entries, first_index: 1, restarts: 1)
-  log.commit(Position { index: compacted, term: log.term_at(compacted) else panic("it's held") })
-  log.mark_applied(compacted)
-  log.compact(compacted, "")
-  log
-}
-
 test "the proof's follower catches up, whatever either side has compacted" {
   terms: List<Term> = [1, 1, 3, 3, 5, 7]
   shared = each(0..=4)
   tails: List<List<Term>> = [[], [4], [4, 4, 6, 6, 6, 6, 6]]
-  history = log_of(terms)
-  leader = log_of(terms, compacted: each(0..=6))
-  var follower = log_of(terms[..shared] + each(tails), compacted: each(0..=shared))
+  history = restored_log(after: at(0, 0), terms)
+  var leader = copy history, follower = restored_log(after: at(0, 0), terms[..shared] + each(tails))
+  compact_through(edit leader, each(0..=6))
+  compact_through(edit follower, each(0..=shared))
 
   // There's at most one refusal for each of the leader's four terms, and a batch for each entry.
   var heard = leader.last()
@@ -108,7 +99,8 @@ test "the proof's follower catches up, whatever either side has compacted" {
 }
 
 test "the proof's search can be retried, and then answered or refused" {
-  var log = log_of([1, 1]), follower = log_of(each([1], [1, 1]))
+  var log = restored_log(after: at(0, 0), [1, 1])
+  var follower = restored_log(after: at(0, 0), each([1], [1, 1]))
   var leader = Leader.new(log, term: 2, followers: 1, max_entries: 1, window: 1)
   _ = log.append(2, "by 2")
   reply = follower.receive(leader.next_message(log, 0) else panic("it searches first"))
@@ -117,8 +109,9 @@ test "the proof's search can be retried, and then answered or refused" {
 }
 
 test "the proof's leader gets replies, which can be renewed after other calls" {
-  history = log_of([1, 3, 3])
-  var log = log_of([1, 3, 3], compacted: each(0, 2)), follower = log_of([1, 2])
+  history = restored_log(after: at(0, 0), [1, 3, 3])
+  var log = copy history, follower = restored_log(after: at(0, 0), [1, 2])
+  compact_through(edit log, each(0, 2))
   var leader = Leader.new(log, term: 3, followers: 1, max_entries: 2, window: 1)
   while deliver(history, edit leader, log, 0, edit follower) is some(reply) {
     claim is_copy_through(log, history, 3) and may_follow(follower, history)

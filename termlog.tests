@@ -1,14 +1,7 @@
-type TextLog = TermLog<Text, Text>
-
-fn at(index: Index, term: Term) -> Position { Position { index, term } }
-
-fn log_of(terms: [Term]) -> TextLog {
-  var log = TextLog.new("")
-  for term in terms { _ = log.append(term, "own") }
-  log
+import ./tests/support/logs {
+  TextLog, apply_through, at, batch_of, compacted_log, entries_of, entry, restored_log, saved_log,
+  snapshot_at, terms_of, unsaved_log, write_of,
 }
-
-fn terms_of(log: TextLog) -> List<Term> { log.entries.map(entry => entry.term) }
 
 test "entries are numbered from 1" {
   var log = TextLog.new("")
@@ -21,31 +14,28 @@ test "entries are numbered from 1" {
 }
 
 test "an entry of an earlier term isn't appended" {
-  var log = log_of([2])
+  var log = unsaved_log([2])
   expect log.append(1, "late") fails :term_decreases
   expect terms_of(log) == [2]
 }
 
 test "only a position that the log has is committed, and commits never go back" {
-  var log = log_of([1, 1, 2])
+  var log = unsaved_log([1, 1, 2])
   expect not log.commit(at(2, 2)) and not log.commit(at(4, 2))
   expect log.commit(at(3, 2))
   expect not log.commit(at(1, 1))
   expect log.committed == 3
 }
 
-fn batch_of(after: Position, terms: [Term], committed: Index = 0) -> Batch<Text> {
-  Batch { after, entries: terms.map(term => Entry<Text> { term, command: "sent" }), committed }
-}
-
 test "a batch that overlaps the end adds only what's new" {
-  var log = log_of([1, 1])
-  expect log.accept(batch_of(at(1, 1), [1, 2])) == :appended(at(3, 2))
-  expect log.entries.map(entry => entry.command) == ["own", "own", "sent"]
+  var log = unsaved_log([1, 1])
+  batch = Batch { after: at(1, 1), entries: [entry(1, "sent"), entry(2, "sent")] }
+  expect log.accept(batch) == :appended(at(3, 2))
+  expect log.entries == entries_of([1, 1]) + [entry(2, "sent")]
 }
 
 test "a repeated or delayed batch doesn't shorten the log" {
-  var log = log_of([1, 1, 2, 2])
+  var log = unsaved_log([1, 1, 2, 2])
   expect log.accept(batch_of(at(0, 0), [1, 1, 2, 2])) == :ignored(at(4, 2))
   expect log.accept(batch_of(at(1, 1), [1])) == :ignored(at(2, 1))
   expect log.accept(batch_of(at(1, 1), [])) == :ignored(at(1, 1))
@@ -53,14 +43,15 @@ test "a repeated or delayed batch doesn't shorten the log" {
 }
 
 test "the tail is replaced from the first conflict" {
-  var log = log_of([1, 1, 3, 3, 3])
+  var log = unsaved_log([1, 1, 3, 3, 3])
   term = each(2, 4)
-  expect log.accept(batch_of(at(1, 1), [1, term])) == :truncated(at(3, term))
-  expect log.entries.map(entry => entry.command) == ["own", "own", "sent"]
+  batch = Batch { after: at(1, 1), entries: [entry(1, "sent"), entry(term, "sent")] }
+  expect log.accept(batch) == :truncated(at(3, term))
+  expect log.entries == entries_of([1, 1]) + [entry(term, "sent")]
 }
 
 test "a batch that conflicts with a committed entry fails" {
-  var log = log_of([1, 2, 2])
+  var log = unsaved_log([1, 2, 2])
   expect log.commit(at(2, 2))
   expect log.accept(batch_of(at(1, 1), [3])) fails :conflicts_with_committed
   expect log.accept(batch_of(at(2, 3), [3])) fails :conflicts_with_committed
@@ -70,7 +61,7 @@ test "a batch that conflicts with a committed entry fails" {
 }
 
 test "a batch that no log could hold fails" {
-  var log = log_of([2, 2])
+  var log = unsaved_log([2, 2])
   expect log.accept(batch_of(at(1, 2), [1])) fails :term_decreases
   expect log.accept(batch_of(at(1, 2), [4, 3])) fails :term_decreases
   expect log.accept(batch_of(at(Int.max_value(), 2), [2])) fails :out_of_indexes
@@ -78,7 +69,7 @@ test "a batch that no log could hold fails" {
 }
 
 test "a batch commits no further than its own end" {
-  var log = log_of([1, 1, 1])
+  var log = unsaved_log([1, 1, 1])
   _ = log.accept(batch_of(at(1, 1), [1], committed: 9))
   expect log.committed == 2
   _ = log.accept(batch_of(at(3, 1), [], committed: 1))
@@ -86,7 +77,7 @@ test "a batch commits no further than its own end" {
 }
 
 test "a refusal's hint skips the terms that the sender can't have" {
-  var log = log_of([1, 1, 3, 3, 4, 4])
+  var log = unsaved_log([1, 1, 3, 3, 4, 4])
   expect log.accept(batch_of(at(6, 2), [5], committed: 6)) == :refused(at(2, 1))
   expect log.accept(batch_of(at(6, 3), [])) == :refused(at(4, 3))
   expect log.accept(batch_of(at(90, 5), [])) == :refused(at(6, 4))
@@ -94,7 +85,7 @@ test "a refusal's hint skips the terms that the sender can't have" {
 }
 
 test "a batch has at most as many entries as were asked for" {
-  var log = log_of([1, 1, 2, 3])
+  var log = unsaved_log([1, 1, 2, 3])
   expect log.commit(at(3, 2))
   batch = log.batch_for(at(1, 1), 2) else panic("nothing is compacted")
   expect batch.after == at(1, 1) and batch.entries == log.entries[1..3] and batch.committed == 3
@@ -113,7 +104,7 @@ fn catch_up(leader: TextLog, edit follower: TextLog) -> Int {
 }
 
 test "the followers in figure 7 of the Raft paper catch up" {
-  leader = log_of([1, 1, 1, 4, 4, 5, 5, 6, 6, 6, 8])
+  leader = unsaved_log([1, 1, 1, 4, 4, 5, 5, 6, 6, 6, 8])
   followers: List<List<Term>> = [
     [1, 1, 1, 4, 4, 5, 5, 6, 6],
     [1, 1, 1, 4],
@@ -124,25 +115,21 @@ test "the followers in figure 7 of the Raft paper catch up" {
   ]
 
   for terms in followers {
-    var follower = log_of(terms)
+    var follower = unsaved_log(terms)
     expect catch_up(leader, edit follower) == 1
     expect follower.entries == leader.entries
   }
 }
 
 test "long terms that alternate between two copies cost one refusal each" {
-  leader = log_of([1, 3, 5, 7].flat_map(term => List.filled(1000, Term(term))))
-  var follower = log_of([1, 2, 4, 6].flat_map(term => List.filled(1000, Term(term))))
+  leader = unsaved_log([1, 3, 5, 7].flat_map(term => List.filled(1000, Term(term))))
+  var follower = unsaved_log([1, 2, 4, 6].flat_map(term => List.filled(1000, Term(term))))
   expect catch_up(leader, edit follower) == 3
   expect follower.entries == leader.entries
 }
 
-fn write_of(edit log: TextLog) -> Write<Text, Text> {
-  log.next_write() else panic("nothing to write")
-}
-
 test "each entry is handed to storage once, and is saved when the notice comes" {
-  var log = log_of([1, 1])
+  var log = unsaved_log([1, 1])
   first = write_of(edit log)
   expect first.after == 0 and first.entries == log.entries
   expect log.next_write() is none
@@ -155,7 +142,7 @@ test "each entry is handed to storage once, and is saved when the notice comes" 
 }
 
 test "a notice covers the earlier writes, whose own notices are then old news" {
-  var log = log_of([1])
+  var log = unsaved_log([1])
   first = write_of(edit log)
   _ = log.append(1, "b")
   second = write_of(edit log)
@@ -165,8 +152,7 @@ test "a notice covers the earlier writes, whose own notices are then old news" {
 }
 
 test "replaced entries have to be saved again" {
-  var log = log_of([1, 1, 1])
-  log.mark_saved(write_of(edit log).id)
+  var log = saved_log([1, 1, 1])
   _ = log.accept(batch_of(at(1, 1), [2]))
   expect log.saved() == 1
   write = write_of(edit log)
@@ -174,7 +160,7 @@ test "replaced entries have to be saved again" {
 }
 
 test "a late notice is ignored only if its own entries were replaced" {
-  var log = log_of([1])
+  var log = unsaved_log([1])
   kept = write_of(edit log)
   _ = log.append(1, "b")
   replaced = write_of(edit log)
@@ -184,7 +170,7 @@ test "a late notice is ignored only if its own entries were replaced" {
 }
 
 test "a late notice is ignored even if the replaced entry has come back" {
-  var log = log_of([1])
+  var log = unsaved_log([1])
   first = write_of(edit log)
   _ = log.accept(batch_of(at(0, 0), [2]))
   overwrite = write_of(edit log)
@@ -218,7 +204,7 @@ test "late notices are turned away quickly, however many writes are in flight" {
 }
 
 test "an entry is applied only once it's both committed and saved" {
-  var log = log_of([1, 2])
+  var log = unsaved_log([1, 2])
   write = write_of(edit log)
   log.commit(at(1, 1))
   expect log.next_to_apply() is none
@@ -233,8 +219,7 @@ test "an entry is applied only once it's both committed and saved" {
 }
 
 test "replacing the tail doesn't offer an applied entry again" {
-  var log = log_of([1, 1, 1])
-  log.mark_saved(write_of(edit log).id)
+  var log = saved_log([1, 1, 1])
   log.commit(at(2, 1))
   log.mark_applied(1)
   expect log.accept(batch_of(at(2, 1), [2])) == :truncated(at(3, 2))
@@ -242,18 +227,8 @@ test "replacing the tail doesn't offer an applied entry again" {
   expect log.next_to_apply() is some(:run(entries)) and entries == log.entries[1..2]
 }
 
-// A saved log, whose snapshot stands for the entries through this index.
-fn compacted_log(terms: [Term], through: Index) -> TextLog {
-  var log = log_of(terms)
-  log.mark_saved(write_of(edit log).id)
-  log.commit(at(through, terms[through - 1]))
-  log.mark_applied(through)
-  log.compact(through, "own state")
-  log
-}
-
 test "a snapshot replaces an applied prefix, and goes to storage once" {
-  var log = compacted_log([1, 2, 3], 2)
+  var log = compacted_log([1, 2, 3], through: 2)
   expect log.snapshot == Snapshot<Text> { last: at(2, 2), state: "own state" }
   expect log.get(2) is none and log.term_at(1) is none and log.term_at(2) == 2
   expect terms_of(log) == [3] and log.last() == at(3, 3) and log.saved() == 3
@@ -266,10 +241,8 @@ test "a snapshot replaces an applied prefix, and goes to storage once" {
 }
 
 test "a snapshot of less than what's applied goes to storage too" {
-  var log = log_of([1, 1, 1])
-  log.mark_saved(write_of(edit log).id)
-  log.commit(at(3, 1))
-  log.mark_applied(3)
+  var log = saved_log([1, 1, 1])
+  apply_through(edit log, 3)
   expect log.compact(2, "own state")
 
   write = write_of(edit log)
@@ -278,7 +251,7 @@ test "a snapshot of less than what's applied goes to storage too" {
 }
 
 test "a delayed batch may start inside the snapshot" {
-  var log = compacted_log([1, 1, 2, 2], 3)
+  var log = compacted_log([1, 1, 2, 2], through: 3)
   expect log.accept(batch_of(at(0, 0), [1])) == :ignored(at(1, 1))
   expect log.accept(batch_of(at(0, 0), [3])) fails :conflicts_with_committed
   expect log.accept(batch_of(at(1, 1), [1, 1, 3])) fails :conflicts_with_committed
@@ -287,17 +260,13 @@ test "a delayed batch may start inside the snapshot" {
 }
 
 test "no batch can reach a follower that's behind the snapshot" {
-  log = compacted_log([1, 2, 2], 2)
+  log = compacted_log([1, 2, 2], through: 2)
   expect log.batch_for(each(at(1, 1), at(9, 1)), 9) is none
   expect log.batch_for(at(2, 2), 9)?.after == at(2, 2)
 }
 
-fn snapshot_at(index: Index, term: Term) -> Snapshot<Text> {
-  Snapshot { last: at(index, term), state: "sent state" }
-}
-
 test "a leader's snapshot replaces a log that lacks it, and is loaded once it's saved" {
-  var log = log_of([1, 1, 3, 3])
+  var log = unsaved_log([1, 1, 3, 3])
   log.commit(at(1, 1))
   log.mark_saved(write_of(edit log).id)
   _ = log.append(3, "in flight")
@@ -329,7 +298,7 @@ test "a leader's snapshot still goes to storage if the entries after it are repl
 }
 
 test "a leader's snapshot spares the notice of a write whose entries are all committed" {
-  var log = log_of([1])
+  var log = unsaved_log([1])
   kept = write_of(edit log)
   _ = log.append(1, "uncommitted")
   replaced = write_of(edit log)
@@ -340,14 +309,14 @@ test "a leader's snapshot spares the notice of a write whose entries are all com
 }
 
 test "a snapshot that matches the log only commits" {
-  var log = compacted_log([1, 1, 2, 2], 2)
+  var log = compacted_log([1, 1, 2, 2], through: 2)
   expect log.install(snapshot_at(1, 1)) == :ignored(at(1, 1))
   expect log.install(snapshot_at(3, 2)) == :ignored(at(3, 2))
   expect terms_of(log) == [2, 2] and log.committed == 3
 }
 
 test "a snapshot that conflicts with a committed entry fails" {
-  var log = log_of([1, 2])
+  var log = unsaved_log([1, 2])
   log.commit(at(2, 2))
   expect log.install(snapshot_at(2, 3)) fails :conflicts_with_committed
   expect log.install(snapshot_at(9, 1)) fails :conflicts_with_committed
@@ -362,15 +331,12 @@ test "the last index can be used, and nothing can follow it" {
 }
 
 test "a restored log is saved, and replays its entries as they're committed again" {
-  stored = log_of([2, 3]).entries
-  var log = TextLog.restore(snapshot_at(5, 2), stored, first_index: 6, restarts: 1)
+  var log = restored_log(after: at(5, 2), [2, 3])
   expect log.last() == at(7, 3) and log.saved() == 7 and log.committed == 5 and log.applied == 5
   expect log.next_write() is none and log.next_to_apply() is none
   log.commit(at(7, 3))
   expect log.next_to_apply() is some(:run(entries)) and entries == log.entries
 }
-
-fn entry(term: Term, command: Text) -> Entry<Text> { Entry { term, command } }
 
 // Has the log accept this as its first entry, and hands out the write.
 fn write_first(edit log: TextLog, first: Entry<Text>, committed: Index = 0) -> Write<Text, Text> {
@@ -378,13 +344,9 @@ fn write_first(edit log: TextLog, first: Entry<Text>, committed: Index = 0) -> W
   write_of(edit log)
 }
 
-fn restore_empty(restarts: RestartCount) -> TextLog {
-  TextLog.restore(snapshot_at(0, 0), [], first_index: 1, restarts)
-}
-
 // This and the next hold even if the caller uses a count twice.
 test "a notice from before a restart doesn't save the entries that replaced its own" {
-  var lost = restore_empty(restarts: 1)
+  var lost = restored_log(after: at(0, 0), [], restarts: 1)
   stale = write_first(edit lost, entry(1, "a"))
 
   var log = TextLog.restore(lost.snapshot, stale.entries, first_index: 1, restarts: each(1, 2))
@@ -395,7 +357,7 @@ test "a notice from before a restart doesn't save the entries that replaced its 
 }
 
 test "a notice from before a restart doesn't save the entries that follow its own" {
-  var lost = restore_empty(restarts: 1)
+  var lost = restored_log(after: at(0, 0), [], restarts: 1)
   stale = write_first(edit lost, entry(1, "a"))
 
   var log = TextLog.restore(lost.snapshot, stale.entries, first_index: 1, restarts: each(1, 2))
@@ -419,7 +381,8 @@ test "a notice from before a restart doesn't save an entry that has come back" {
 }
 
 test "a notice from before a restart is ignored even if the very same write is made again" {
-  var lost = restore_empty(restarts: 1), log = restore_empty(restarts: each(2, Int.max_value()))
+  var lost = restored_log(after: at(0, 0), [], restarts: 1)
+  var log = restored_log(after: at(0, 0), [], restarts: each(2, Int.max_value()))
   stale = write_first(edit lost, entry(1, "a"))
   write = write_first(edit log, entry(1, "a"))
   expect not log.mark_saved(stale.id) and log.saved() == 0
@@ -428,7 +391,7 @@ test "a notice from before a restart is ignored even if the very same write is m
 }
 
 test "a new log ignores the notice of another, whose write ends at a different entry" {
-  var other = log_of([1]), log = log_of([2])
+  var other = unsaved_log([1]), log = unsaved_log([2])
   stray = write_of(edit other)
   write = write_of(edit log)
   expect not log.mark_saved(stray.id)
@@ -474,7 +437,7 @@ test "the last index can be restored, and nothing after it" {
 }
 
 test "stored entries whose terms decrease aren't restored" {
-  expect restore_at(at(5, 2), log_of([1]).entries, first_index: 6) fails :term_decreases
+  expect restore_at(at(5, 2), entries_of([1]), first_index: 6) fails :term_decreases
 }
 
 test "a wrong first index is reported before terms that decrease" {

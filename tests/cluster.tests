@@ -3,7 +3,7 @@
 // tries the advice with the code, both with a `Leader` and with a leader that's written by hand.
 import random { Rng }
 import termlog { Batch, Leader, Outcome, Position, Reply, Snapshot, TermLog, Write, WriteId }
-import ./fake_storage { FakeStorage, History }
+import ./support/fake_storage { FakeStorage, History }
 
 fn history_of(log: TermLog<u64, History>) -> History {
   log.snapshot.state + log.entries.map(entry => entry.command)

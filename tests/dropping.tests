@@ -1,6 +1,9 @@
 // Storage drops its unfinished writes, and the next write makes up for them.
-import termlog { Index, Leader, Position, Snapshot, Term, Write, WriteId }
-import ./logs { TextLog, at, batch_of, entries_of, log_of, save }
+import termlog { Index, Leader, Snapshot, Term, WriteId }
+import ./support/logs {
+  TextLog, apply_through, at, batch_of, compact_through, compacted_log, entries_of, restored_log,
+  save, saved_log, snapshot_at, write_of,
+}
 
 fn append(edit log: TextLog) { _ = log.append(1, "by 1") }
 
@@ -11,7 +14,7 @@ fn writes(
   terms: [Term],
   snapshot: Snapshot<Text>? = none,
 ) -> ignorable WriteId {
-  write: Write<Text, Text> = log.next_write() else panic("nothing to write")
+  write = write_of(edit log)
   expect write.after == after and write.entries == entries_of(terms) and write.snapshot == snapshot
   write.id
 }
@@ -22,19 +25,17 @@ fn append_and_write(edit log: TextLog) -> ignorable WriteId {
 }
 
 // Entries 1 to 3 are saved, committed and applied, and the snapshot at 2:1 has yet to be written.
-fn compacted_log() -> TextLog {
-  var log = log_of([1, 1, 1])
-  log.commit(at(3, 1))
-  log.mark_applied(3)
-  log.compact(2, "own")
+fn log_owing_snapshot() -> TextLog {
+  var log = compacted_log([1, 1, 1], through: 2)
+  apply_through(edit log, 3)
   log
 }
 
-const own = Snapshot<Text> { last: Position { index: 2, term: 1 }, state: "own" }
-const sent = Snapshot<Text> { last: Position { index: 5, term: 2 }, state: "sent" }
+const own = Snapshot<Text> { last: at(2, 1), state: "own state" }
+const sent = snapshot_at(5, 2)
 
 test "one write makes up for all that were dropped, and later ones go on from its end" {
-  var log = log_of([1, 1])
+  var log = saved_log([1, 1])
   for _ in 0..2 { append_and_write(edit log) }
   for _ in 0..each(1, 2) { log.mark_dropped() }
   expect log.saved() == 2
@@ -49,7 +50,7 @@ test "one write makes up for all that were dropped, and later ones go on from it
 }
 
 test "a notice that comes just after a drop counts, and the next write starts after it" {
-  var log = log_of([])
+  var log = saved_log([])
   for _ in 0..2 { append(edit log) }
   finished = writes(edit log, after: 0, [1, 1])
   append_and_write(edit log)
@@ -63,8 +64,7 @@ test "a drop with nothing to make up for leads to no write" {
   fresh.mark_dropped()
   expect fresh.next_write() is none
 
-  snapshot = Snapshot<Text> { last: at(5, 1), state: "" }
-  var log = TextLog.restore(snapshot, entries_of([1]), first_index: 6, restarts: 1)
+  var log = restored_log(after: at(5, 1), [1])
   for _ in 0..2 { log.mark_dropped() }
   expect log.next_write() is none
   append(edit log)
@@ -72,7 +72,7 @@ test "a drop with nothing to make up for leads to no write" {
 }
 
 test "entries that were replaced aren't written again" {
-  var log = log_of([1, 1])
+  var log = saved_log([1, 1])
   _ = log.accept(batch_of(at(2, 1), [1]))
   writes(edit log, after: 2, [1])
   _ = log.accept(batch_of(at(1, 1), [2]))
@@ -83,7 +83,7 @@ test "entries that were replaced aren't written again" {
 }
 
 test "a dropped snapshot is brought again, until a notice says that it's stored" {
-  var log = compacted_log()
+  var log = log_owing_snapshot()
   writes(edit log, after: 3, [], own)
   log.mark_dropped()
   expect log.mark_saved(writes(edit log, after: 3, [], own))
@@ -94,7 +94,7 @@ test "a dropped snapshot is brought again, until a notice says that it's stored"
 }
 
 test "a leader's snapshot is brought after each drop, and isn't loaded until it's saved" {
-  var log = log_of([1])
+  var log = saved_log([1])
   log.commit(at(1, 1))
   _ = log.install(sent)
   _ = log.accept(batch_of(at(5, 2), [2]))
@@ -111,7 +111,7 @@ test "a leader's snapshot is brought after each drop, and isn't loaded until it'
 }
 
 test "a reply is still renewed after a drop, and its leader commits" {
-  var a = log_of([]), b = log_of([])
+  var a = saved_log([]), b = saved_log([])
   var leader = Leader.new(a, term: 1, followers: 1, max_entries: 1, window: 1)
   append(edit a)
   save(edit a)
@@ -127,11 +127,10 @@ test "a reply is still renewed after a drop, and its leader commits" {
 }
 
 test "a later write's notice says that the snapshot is stored, and an earlier one's doesn't" {
-  var log = log_of([1, 1])
-  log.commit(at(2, 1))
-  log.mark_applied(2)
+  var log = saved_log([1, 1])
+  apply_through(edit log, 2)
   earlier = append_and_write(edit log)
-  log.compact(2, "own")
+  compact_through(edit log, 2)
   writes(edit log, after: 3, [], own)
   later = append_and_write(edit log)
   append_and_write(edit log)
@@ -146,7 +145,7 @@ test "a later write's notice says that the snapshot is stored, and an earlier on
 }
 
 test "the notice of one snapshot says nothing of the next" {
-  var log = compacted_log()
+  var log = log_owing_snapshot()
   id = writes(edit log, after: 3, [], own)
   _ = log.install(sent)
   writes(edit log, after: 5, [], sent)
@@ -157,7 +156,7 @@ test "the notice of one snapshot says nothing of the next" {
 
 // Storage deletes entry 2 as it starts the new write, so a crash would lose what the notice saved.
 test "a notice is ignored once its entries have been handed out again" {
-  var log = log_of([1])
+  var log = saved_log([1])
   finished = append_and_write(edit log)
   append_and_write(edit log)
   log.commit(at(2, 1))
@@ -178,7 +177,7 @@ test "even if the new write brings just the same entries" {
 }
 
 test "it still counts if it ends where the new write starts" {
-  var log = compacted_log()
+  var log = log_owing_snapshot()
   finished = writes(edit log, after: 3, [], own)
   append_and_write(edit log)
   log.mark_dropped()
@@ -190,7 +189,7 @@ test "it still counts if it ends where the new write starts" {
 }
 
 test "or before there, as when a leader's snapshot has come since" {
-  var log = log_of([])
+  var log = saved_log([])
   finished = append_and_write(edit log)
   log.commit(at(1, 1))
   _ = log.install(sent)

@@ -1,9 +1,12 @@
 // A leader retries on a fixed beat, over a link that takes time and loses nothing. Times are in ms.
 import random
-import termlog { Leader, Message, Reply }
-import ./logs { TextLog, diverged_from, log_of, pick_terms, save }
+import termlog { Leader, Reply }
+import ./support/logs {
+  TextLog, TextMessage, answer, apply_through, compact_through, diverged_from, pick_terms, save,
+  saved_log,
+}
 
-type Packet = message(Message<Text, Text>) | reply(Reply)
+type Packet = message(TextMessage) | reply(Reply)
 
 data InFlight { arrives_at: Int, packet: Packet }
 
@@ -34,11 +37,7 @@ fn Link.send_all(edit self) {
 
 fn Link.deliver(edit self, packet: Packet) {
   match packet {
-    :message(message) => {
-      reply = @follower.receive(message)
-      save(edit @follower)
-      @post(:reply(@follower.renew(reply)))
-    }
+    :message(message) => @post(:reply(answer(edit @follower, message)))
     :reply(reply) => {
       @leader.take_reply(edit @log, reply)
       @send_all()
@@ -64,11 +63,11 @@ fn Link.run(edit self, until: Int) {
 
 // When the leader sends its only entry and when it commits it, if it retries every 50 ms.
 fn time_one_entry(one_way: Int) -> (Int?, Int) {
-  var log = log_of([])
+  var log = saved_log([])
   leader = Leader.new(log, term: 1, followers: 1, max_entries: 2, window: 2)
   _ = log.append(1, "by 1")
   save(edit log)
-  var link = Link { log, leader, follower: log_of([]), one_way, retry_every: 50 }
+  var link = Link { log, leader, follower: saved_log([]), one_way, retry_every: 50 }
   link.run(until: 20_000)
   (link.first_entry_sent_at, link.now)
 }
@@ -82,10 +81,9 @@ test "any follower catches up in a time that doesn't depend on how often it's re
   var rng = random.new(seed)
   terms = pick_terms(edit rng, [1, 3, 5, 7])
   follower = diverged_from(edit rng, terms)
-  var log = log_of(terms)
-  log.commit(log.last())
-  log.mark_applied(log.committed)
-  log.compact(rng.between(0, log.applied), "")
+  var log = saved_log(terms)
+  apply_through(edit log, terms.size)
+  compact_through(edit log, rng.between(0, terms.size))
 
   leader = Leader.new(log, term: 9, followers: 1, rng.between(1, 4), window: rng.between(1, 4))
   for _ in 0..rng.between(1, 20) { _ = log.append(9, "by 9") }

@@ -2,7 +2,9 @@
 // reordered and forged.
 import random { Rng }
 import termlog { Batch, Body, Leader, Message, MessageId, Position, Reply }
-import ./logs { TextLog, at, diverged_from, log_of, pick_terms, save }
+import ./support/logs {
+  TextLog, TextMessage, answer, at, diverged_from, pick_terms, save, saved_log,
+}
 
 const leader_term = 9
 
@@ -41,7 +43,7 @@ fn Model.choose_body(self, log: TextLog, peer: ModelPeer) -> Body<Text, Text>? {
   if @committed > said { :batch(batch) } else { none }
 }
 
-fn Model.next_message(edit self, log: TextLog, follower: Int) -> Message<Text, Text>? {
+fn Model.next_message(edit self, log: TextLog, follower: Int) -> TextMessage? {
   body = try @choose_body(log, @peers[follower])
   edit peer = @peers[follower]
   number = peer.sent.size + 1
@@ -113,14 +115,14 @@ data World {
   leader: Leader,
   model: Model,
   followers: List<TextLog>,
-  messages: List<Message<Text, Text>> = [],
+  messages: List<TextMessage> = [],
   replies: List<Reply> = [],
 }
 
 fn World.new(seed: u32) -> World {
   var rng = random.new(seed)
   terms = pick_terms(edit rng, [1, 3, 5, 7])
-  log = log_of(terms)
+  log = saved_log(terms)
   followers = List.filled_by(rng.below(5), _ => diverged_from(edit rng, terms))
   max_entries = rng.between(1, 4)
   window = rng.between(1, 4)
@@ -129,7 +131,7 @@ fn World.new(seed: u32) -> World {
   World { rng, log, leader, model: Model { max_entries, window, peers }, followers }
 }
 
-fn World.send(edit self, follower: Int) -> Message<Text, Text>? {
+fn World.send(edit self, follower: Int) -> TextMessage? {
   message = @leader.next_message(@log, follower)
   expect message == @model.next_message(@log, follower)
   message
@@ -207,18 +209,13 @@ fn World.step(edit self, event: Event) {
 // Delivers every message and reply in order, until the leader has nothing more to send.
 fn World.settle(edit self) {
   for _ in 0..1000 {
-    var messages = List<Message<Text, Text>>()
+    var messages = List<TextMessage>()
     for follower in 0..@followers.size {
       while @send(follower) is some(message) { messages.push(message) }
     }
 
     if messages.is_empty() { return }
-    for message in messages {
-      edit log = @followers[message.id.follower]
-      reply = log.receive(message)
-      save(edit log)
-      @hear(log.renew(reply))
-    }
+    for message in messages { @hear(answer(edit @followers[message.id.follower], message)) }
   }
 
   panic("the leader never stops sending")

@@ -1,8 +1,8 @@
 // The leader's side. A leads B and C, with 2 entries to a batch and a window of 2.
-import termlog { Leader, Message, MessageId, Reply, Snapshot, Term }
-import ./logs { TextLog, at, batch_of, log_of, save }
-
-type TextMessage = Message<Text, Text>
+import termlog { Leader, MessageId, Reply, Term }
+import ./support/logs {
+  TextLog, TextMessage, answer, at, batch_of, compact_through, restored_log, save, saved_log,
+}
 
 const to_b = 0
 const to_c = 1
@@ -43,39 +43,24 @@ fn Node.sends_one(edit self, follower: Int, expected: Text) -> ignorable TextMes
   @sends(follower, [expected])[0]
 }
 
-// The follower saves before its reply is made.
-fn answer(edit follower: TextLog, message: TextMessage) -> Reply {
-  reply = follower.receive(message)
-  save(edit follower)
-  follower.renew(reply)
-}
+fn log_with_only_snapshot() -> TextLog { restored_log(after: at(5, 1), []) }
 
 // A leads in term 1 with 7 entries, and has sent B entries 1 to 4, in the two batches returned.
 fn start_streaming() -> (Node, TextLog, TextMessage, TextMessage) {
-  var a = lead(log_of([]), term: 1), b = log_of([])
+  var a = lead(saved_log([]), term: 1), b = saved_log([])
   a.append_and_save(7)
   a.hear(answer(edit b, a.sends_one(to_b, "empty after 0:0")))
   batches = a.sends(to_b, ["entries 1 to 2", "entries 3 to 4"])
   (a, b, batches[0], batches[1])
 }
 
-fn Node.compact(edit self, through: Int) {
-  @log.commit(at(through, @leader.term))
-  @log.mark_applied(through)
-  @log.compact(through, "")
-}
-
-fn log_with_only_snapshot() -> TextLog {
-  TextLog.restore(Snapshot { last: at(5, 1), state: "five" }, [], first_index: 6, restarts: 1)
-}
-
 test "a term below the log's last can't lead" {
-  expect lead(log_of([1, 2, 2]), term: 1) fails :term_decreases
-  expect lead(log_of([1, 2, 2]), term: 2).leader.followers() == 2
+  expect lead(saved_log([1, 2, 2]), term: 1) fails :term_decreases
+  expect lead(saved_log([1, 2, 2]), term: 2).leader.followers() == 2
 }
 
 test "a snapshot goes alone, and never straight after a retry" {
-  var a = lead(log_with_only_snapshot(), term: 2), b = log_of([])
+  var a = lead(log_with_only_snapshot(), term: 2), b = saved_log([])
   a.append_and_save(1)
   refusal = answer(edit b, a.sends_one(to_b, "empty after 5:1"))
   expect refusal.outcome == :refused(at(0, 0))
@@ -93,15 +78,15 @@ test "a snapshot goes alone, and never straight after a retry" {
 }
 
 test "a follower's first message isn't the snapshot either" {
-  var a = lead(log_of([]), term: 1)
+  var a = lead(saved_log([]), term: 1)
   a.append_and_save(3)
-  a.compact(3)
+  compact_through(edit a.log, 3)
   a.sends_one(to_c, "empty after 3:1")
 }
 
 test "a snapshot may follow a batch, whose reply doesn't answer it" {
   var (a, b, p, q) = start_streaming()
-  a.compact(6)
+  compact_through(edit a.log, 6)
   a.sends(to_b, [])
   a.hear(answer(edit b, p))
   snapshot = a.sends_one(to_b, "snapshot 6:1")
@@ -112,7 +97,7 @@ test "a snapshot may follow a batch, whose reply doesn't answer it" {
 }
 
 test "a follower needs another snapshot only if compaction has passed it" {
-  var a = lead(log_with_only_snapshot(), term: 2), b = log_of([]), c = log_with_only_snapshot()
+  var a = lead(log_with_only_snapshot(), term: 2), b = saved_log([]), c = log_with_only_snapshot()
   a.hear(answer(edit b, a.sends_one(to_b, "empty after 5:1")))
   snapshot = a.sends_one(to_b, "snapshot 5:1")
 
@@ -140,7 +125,7 @@ test "a retry searches from the last message's end, and old replies then only ac
 }
 
 test "a reply to a search's earlier empty batch counts as the reply to its latest" {
-  var a = lead(log_of([]), term: 1, followers: 1), b = log_of([])
+  var a = lead(saved_log([]), term: 1, followers: 1), b = saved_log([])
   a.append_and_save(1)
   p = a.sends_one(to_b, "empty after 0:0")
   a.leader.retry(to_b)
@@ -155,7 +140,7 @@ test "a reply to a search's earlier empty batch counts as the reply to its lates
 }
 
 test "so does a refusal, but not once its search is over" {
-  var a = lead(log_with_only_snapshot(), term: 2, followers: 1), b = log_of([])
+  var a = lead(log_with_only_snapshot(), term: 2, followers: 1), b = saved_log([])
   a.append_and_save(1)
   refusal_of_p = answer(edit b, a.sends_one(to_b, "empty after 5:1"))
   a.leader.retry(to_b)
@@ -180,7 +165,7 @@ test "so does a refusal, but not once its search is over" {
 }
 
 test "a reply that comes between a retry and its empty batch only acknowledges" {
-  var a = lead(log_with_only_snapshot(), term: 2), b = each(log_of([]), log_with_only_snapshot())
+  var a = lead(log_with_only_snapshot(), term: 2), b = each(saved_log([]), log_with_only_snapshot())
   a.append_and_save(1)
   reply = answer(edit b, a.sends_one(to_b, "empty after 5:1"))
   a.leader.retry(to_b)
@@ -193,7 +178,7 @@ test "a reply that comes between a retry and its empty batch only acknowledges" 
 }
 
 test "a retry while streaming starts a new search, which the batches' replies don't end" {
-  var a = lead(log_of([]), term: 1, followers: 1), b = log_of([])
+  var a = lead(saved_log([]), term: 1, followers: 1), b = saved_log([])
   a.append_and_save(5)
   a.hear(answer(edit b, a.sends_one(to_b, "empty after 0:0")))
   batches = a.sends(to_b, ["entries 1 to 2", "entries 3 to 4"])
@@ -286,7 +271,7 @@ test "what a follower took but never saved isn't committed, and is sent again" {
 }
 
 test "an earlier term's entries are only committed along with one of the leader's own" {
-  var a = lead(log_of([1, 2, 2]), term: 4), b = log_of([1, 3, 3, 3, 3])
+  var a = lead(saved_log([1, 2, 2]), term: 4), b = saved_log([1, 3, 3, 3, 3])
   a.append_and_save(1)
   refusal = answer(edit b, a.sends_one(to_b, "empty after 3:2"))
   expect refusal.outcome == :refused(at(1, 1))
@@ -302,13 +287,13 @@ test "an earlier term's entries are only committed along with one of the leader'
 }
 
 test "a silent follower gets one empty batch for each retry, and no snapshot" {
-  var a = lead(log_of([]), term: 1), b = log_of([])
+  var a = lead(saved_log([]), term: 1), b = saved_log([])
   a.sends_one(to_c, "empty after 0:0")
   a.append_and_save(3)
   a.hear(answer(edit b, a.sends_one(to_b, "empty after 0:0")))
   for batch in a.sends(to_b, ["entries 1 to 2", "entry 3"]) { a.hear(answer(edit b, batch)) }
   expect a.log.committed == 3
-  a.compact(3)
+  compact_through(edit a.log, 3)
   a.sends(to_c, [])
 
   for _ in 0..2 {
@@ -319,14 +304,14 @@ test "a silent follower gets one empty batch for each retry, and no snapshot" {
 
 // A leads in term 1, and has appended 1:1 without saving it.
 fn lead_with_unsaved_entry(followers: Size) -> Node {
-  var a = lead(log_of([]), term: 1, followers)
+  var a = lead(saved_log([]), term: 1, followers)
   _ = a.log.append(1, "by 1")
   a
 }
 
 // Sends A's only entry to an empty follower, and returns the reply that acknowledges it.
 fn Node.send_only_entry(edit self, follower: Int) -> Reply {
-  var log = log_of([])
+  var log = saved_log([])
   @hear(answer(edit log, @sends_one(follower, "empty after 0:0")))
   answer(edit log, @sends_one(follower, "entry 1"))
 }
@@ -367,7 +352,7 @@ test "a reply that changes nothing doesn't commit the leader's own save either" 
 }
 
 test "an entry that a later leader has replaced isn't acknowledged" {
-  var a = lead(log_of([]), term: 1), b = log_of([])
+  var a = lead(saved_log([]), term: 1), b = saved_log([])
   a.append_and_save(1)
   a.hear(answer(edit b, a.sends_one(to_b, "empty after 0:0")))
   reply = b.receive(a.sends_one(to_b, "entry 1"))
@@ -379,7 +364,7 @@ test "an entry that a later leader has replaced isn't acknowledged" {
 }
 
 test "a reply from the same leader's earlier term doesn't count" {
-  var a = lead(log_of([]), term: 1)
+  var a = lead(saved_log([]), term: 1)
   a.append_and_save(1)
   delayed = a.send_only_entry(to_b)
   expect delayed.acknowledged == 1
@@ -393,7 +378,7 @@ test "a reply from the same leader's earlier term doesn't count" {
 
 // Counts the round trips until an empty follower has acknowledged a new leader's 10,000 entries.
 fn count_round_trips(max_entries: Int, window: Int) -> Int {
-  var log = log_of([]), b = log_of([]), trips = 0
+  var log = saved_log([]), b = saved_log([]), trips = 0
   var leader = Leader.new(log, term: 1, followers: 1, max_entries, window)
   for _ in 0..10_000 { _ = log.append(1, "") }
   while leader.acknowledged(to_b) < 10_000 {
@@ -416,8 +401,7 @@ test count_round_trips {
 
 test "the last index can be sent, acknowledged and committed" {
   top = Int.max_value()
-  start =
-    TextLog.restore(Snapshot { last: at(top - 1, 1), state: "" }, [], first_index: 0, restarts: 1)
+  start = restored_log(after: at(top - 1, 1), [])
   var a = lead(start, term: 2), b = start
   a.append_and_save(1)
   a.hear(answer(edit b, a.sends_one(to_b, "empty after {top - 1}:1")))

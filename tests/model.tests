@@ -1,7 +1,7 @@
 // Runs random calls, honest or not, on the log and on a plain model of it.
 import random { Rng }
 import termlog { Batch, Entry, LogError, Outcome, Position, Snapshot, TermLog, Write, WriteId }
-import ./fake_storage { FakeStorage, History }
+import ./support/fake_storage { FakeStorage, History }
 
 // The model keeps every entry for good, at its own index, and searches them one by one.
 data Model {

@@ -1,44 +1,43 @@
 // The follower's side: taking a message, and what its reply acknowledges.
-import termlog { Body, Message, MessageId, Position, Reply, Snapshot, Term }
-import ./logs { TextLog, at, batch_of, log_of, save }
+import termlog { Body, Message, MessageId, Position, Reply, Term }
+import ./support/logs {
+  TextLog, TextMessage, at, batch_of, compact_through, restored_log, save, saved_log, snapshot_at,
+}
 
 const id = MessageId { term: 3, follower: 1, number: 7 }
 
-fn message_of(take body: Body<Text, Text>) -> Message<Text, Text> { Message { id, body } }
+fn message_of(take body: Body<Text, Text>) -> TextMessage { Message { id, body } }
 
 test "a reply names its message, and acknowledges no more than is saved" {
-  var log = log_of([1, 1])
+  var log = saved_log([1, 1])
   reply = log.receive(message_of(:batch(batch_of(at(2, 1), [3, 3], committed: 3))))
   expect reply.to == id and reply.outcome == :appended(at(4, 3)) and reply.acknowledged == 2
   expect log.last() == at(4, 3) and log.committed == 3
 }
 
 test "a reply doesn't acknowledge a saved tail that may not be the leader's" {
-  var log = log_of([1, 2, 2])
+  var log = saved_log([1, 2, 2])
   expect log.receive(message_of(:batch(batch_of(at(1, 1), [])))).acknowledged == 1
   expect log.receive(message_of(:batch(batch_of(at(1, 1), [3, 3])))).acknowledged == 1
 }
 
 test "a refusal acknowledges nothing" {
-  var log = log_of([1, 1])
+  var log = saved_log([1, 1])
   reply = log.receive(message_of(:batch(batch_of(at(5, 3), []))))
   expect reply.outcome == :refused(at(2, 1)) and reply.acknowledged == 0
 }
 
 test "a snapshot isn't acknowledged before it's saved" {
-  var log = log_of([1, 1])
-  reply = log.receive(message_of(:snapshot(Snapshot { last: at(2, 3), state: "theirs" })))
+  var log = saved_log([1, 1])
+  reply = log.receive(message_of(:snapshot(snapshot_at(2, 3))))
   expect reply.outcome == :installed(at(2, 3)) and reply.acknowledged == 0
-  expect log.snapshot.state == "theirs"
+  expect log.snapshot.state == "sent state"
 }
 
 test "a message that conflicts with a committed entry fails" {
-  var log = log_of([1, 1])
+  var log = saved_log([1, 1])
   log.commit(at(2, 1))
-  body = each(
-    Body<Text, Text>.batch(batch_of(at(1, 1), [3])),
-    :snapshot(Snapshot { last: at(2, 3), state: "" }),
-  )
+  body = each(Body<Text, Text>.batch(batch_of(at(1, 1), [3])), :snapshot(snapshot_at(2, 3)))
   expect log.receive(message_of(body)) fails :conflicts_with_committed
   expect log.last() == at(2, 1)
 }
@@ -47,15 +46,8 @@ fn receive_batch(edit log: TextLog, after: Position, terms: [Term]) -> Reply {
   log.receive(message_of(:batch(batch_of(after, terms))))
 }
 
-fn compact_all(edit log: TextLog) {
-  save(edit log)
-  log.commit(log.last())
-  log.mark_applied(log.committed)
-  log.compact(log.applied, "")
-}
-
 test "a renewed reply acknowledges what's now saved, up to its outcome" {
-  var log = log_of([1])
+  var log = saved_log([1])
   reply = receive_batch(edit log, at(1, 1), [3, 3])
   expect log.renew(reply) == reply
 
@@ -65,34 +57,35 @@ test "a renewed reply acknowledges what's now saved, up to its outcome" {
 }
 
 test "a renewed refusal still acknowledges nothing" {
-  var log = log_of([1, 1])
+  var log = saved_log([1, 1])
   reply = receive_batch(edit log, at(5, 3), [])
   expect log.renew(reply).acknowledged == 0
 }
 
 test "a reply is renewed after its entry is compacted, or later ones are replaced" {
-  var log = log_of([])
+  var log = saved_log([])
   reply = receive_batch(edit log, at(0, 0), [1])
   for term in [2, 3] { _ = receive_batch(edit log, at(1, 1), [term]) }
-  compact_all(edit log)
+  save(edit log)
+  compact_through(edit log, 2)
   expect log.renew(reply).acknowledged == 1
 }
 
 test "a renewed reply acknowledges nothing once its entry is replaced" {
-  var log = log_of([1])
+  var log = saved_log([1])
   reply = receive_batch(edit log, at(1, 1), [1])
   _ = receive_batch(edit log, at(1, 1), [2, 2])
   save(edit log)
   expect log.renew(reply).acknowledged == 0
 
   // The snapshot's position alone can't show that the entry is gone.
-  compact_all(edit log)
+  compact_through(edit log, 3)
   expect log.renew(reply).acknowledged == 0
 }
 
 // The leader of term 2 could still win again, so the leader of term 1 mustn't commit on this.
 test "nor does it count if that entry comes back" {
-  var log = log_of([])
+  var log = saved_log([])
   reply = receive_batch(edit log, at(0, 0), [1])
   for term in [2, 1] { _ = receive_batch(edit log, at(0, 0), [term]) }
   save(edit log)
@@ -100,20 +93,19 @@ test "nor does it count if that entry comes back" {
 }
 
 test "a leader's snapshot replaces the uncommitted entries" {
-  var log = log_of([])
+  var log = saved_log([])
   committed = receive_batch(edit log, at(0, 0), [1])
   uncommitted = receive_batch(edit log, at(1, 1), [1])
   log.commit(at(1, 1))
-  installed = log.receive(message_of(:snapshot(Snapshot { last: at(5, 2), state: "" })))
+  installed = log.receive(message_of(:snapshot(snapshot_at(5, 2))))
   save(edit log)
   expect [committed, uncommitted, installed].map(reply => log.renew(reply).acknowledged)
     == [1, 0, 5]
 }
 
 test "a reply from before a restart acknowledges nothing" {
-  var log = log_of([])
+  var log = saved_log([])
   reply = receive_batch(edit log, at(0, 0), [1])
-  restored =
-    TextLog.restore(Snapshot { last: at(2, 2), state: "" }, [], first_index: 3, restarts: 1)
+  restored = restored_log(after: at(2, 2), [])
   expect restored.renew(reply).acknowledged == 0
 }
