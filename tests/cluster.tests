@@ -285,12 +285,12 @@ fn run_cluster(seed: u32, is_by_hand: Bool) {
   expect cluster.replicas.all(replica => replica.state == goal)
 }
 
-test "replicas agree, lose nothing that's committed, and catch up in the end" (seed: u32) {
+test "replicas that lead by hand agree, lose nothing that's committed, and catch up" (seed: u32) {
   set_time_limit(120s)
   run_cluster(seed, is_by_hand: true)
 }
 
-test "so do replicas that use a Leader, which never counts on more than is stored" (seed: u32) {
+test "replicas that use a Leader agree, lose nothing that's committed, and catch up" (seed: u32) {
   set_time_limit(120s)
   run_cluster(seed, is_by_hand: false)
 }

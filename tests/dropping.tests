@@ -71,7 +71,7 @@ test "a drop with nothing to make up for leads to no write" {
   writes(edit log, after: 6, [1])
 }
 
-test "entries that were replaced aren't written again" {
+test "entries that were replaced aren't written again after a drop" {
   var log = saved_log([1, 1])
   _ = log.accept(batch_of(at(2, 1), [1]))
   writes(edit log, after: 2, [1])
@@ -167,7 +167,7 @@ test "a notice is ignored once its entries have been handed out again" {
   expect log.mark_saved(again) and log.saved() == 3
 }
 
-test "even if the new write brings just the same entries" {
+test "a notice is ignored even if a drop's next write brings just the same entries" {
   var log = TextLog.new("")
   first = append_and_write(edit log)
   log.mark_dropped()
@@ -176,7 +176,7 @@ test "even if the new write brings just the same entries" {
   expect log.mark_saved(second) and log.saved() == 1
 }
 
-test "it still counts if it ends where the new write starts" {
+test "a notice still counts if it ends where a drop's next write starts" {
   var log = log_owing_snapshot()
   finished = writes(edit log, after: 3, [], own)
   append_and_write(edit log)
@@ -188,7 +188,7 @@ test "it still counts if it ends where the new write starts" {
   writes(edit log, after: 3, [1])
 }
 
-test "or before there, as when a leader's snapshot has come since" {
+test "a notice still counts if a leader's snapshot has moved a drop's next write past its end" {
   var log = saved_log([])
   finished = append_and_write(edit log)
   log.commit(at(1, 1))

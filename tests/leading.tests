@@ -77,7 +77,7 @@ test "a snapshot goes alone, and never straight after a retry" {
   a.sends_one(to_b, "entry 6")
 }
 
-test "a follower's first message isn't the snapshot either" {
+test "a follower's first message is never the snapshot" {
   var a = lead(saved_log([]), term: 1)
   a.append_and_save(3)
   compact_through(edit a.log, 3)
@@ -139,7 +139,7 @@ test "a reply to a search's earlier empty batch counts as the reply to its lates
   expect a.log.committed == 1
 }
 
-test "so does a refusal, but not once its search is over" {
+test "a refusal of an earlier empty batch counts as the latest's, until its search is over" {
   var a = lead(log_with_only_snapshot(), term: 2, followers: 1), b = saved_log([])
   a.append_and_save(1)
   refusal_of_p = answer(edit b, a.sends_one(to_b, "empty after 5:1"))
@@ -340,7 +340,7 @@ test "half isn't a majority, however often a reply arrives" {
   expect a.leader.take_reply(edit a.log, a.send_only_entry(to_c)) and a.log.committed == 1
 }
 
-test "a reply that changes nothing doesn't commit the leader's own save either" {
+test "a reply that changes nothing doesn't commit the leader's own save" {
   var a = lead_with_unsaved_entry(followers: 1)
   reply = a.send_only_entry(to_b)
   a.hear(reply)

@@ -276,11 +276,11 @@ test "the log agrees with a plain model" (seed: u32) {
   compare_with_model(seed, Call.all.filter(call => call is not :restart | :drop))
 }
 
-test "it agrees across restarts too, and no old notice counts" (seed: u32) {
+test "the log agrees with a plain model across restarts, and no old notice counts" (seed: u32) {
   compare_with_model(seed, Call.all.filter(call => call != :drop))
 }
 
-test "it agrees when storage drops writes, with or without restarts" (seed: u32) {
+test "the log agrees with a plain model when writes are dropped, restarts or not" (seed: u32) {
   compare_with_model(seed, Call.all.filter(call => call != :restart))
   compare_with_model(seed, Call.all)
 }

@@ -84,7 +84,7 @@ test "a renewed reply acknowledges nothing once its entry is replaced" {
 }
 
 // The leader of term 2 could still win again, so the leader of term 1 mustn't commit on this.
-test "nor does it count if that entry comes back" {
+test "a renewed reply acknowledges nothing even if its replaced entry comes back" {
   var log = saved_log([])
   reply = receive_batch(edit log, at(0, 0), [1])
   for term in [2, 1] { _ = receive_batch(edit log, at(0, 0), [term]) }
@@ -92,7 +92,7 @@ test "nor does it count if that entry comes back" {
   expect log.has(at(1, 1)) and log.renew(log.renew(reply)).acknowledged == 0
 }
 
-test "a leader's snapshot replaces the uncommitted entries" {
+test "after a leader's snapshot, a renewed reply acknowledges no entry that was uncommitted" {
   var log = saved_log([])
   committed = receive_batch(edit log, at(0, 0), [1])
   uncommitted = receive_batch(edit log, at(1, 1), [1])

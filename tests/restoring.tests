@@ -91,12 +91,12 @@ test "entries that the snapshot stands for aren't restored" {
   expect log.next_write() is none
 }
 
-test "entries that start anywhere else aren't restored either" {
+test "entries that don't start just after the snapshot aren't restored" {
   first_index = each(Int.min_value(), 0, 4, Int.max_value())
   expect restore_at(at(2, 1), [entry(1, "d")], first_index) fails :wrong_first_index
 }
 
-test "with no entries, any first index will do" {
+test "a log with no entries is restored with any first index" {
   log = restore_at(at(2, 1), [], first_index: each(-1, 0, 3, 9))
   expect log.last() == at(2, 1) and log.saved() == 2
 }
