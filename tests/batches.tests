@@ -1,6 +1,8 @@
 // Building and accepting batches, and finding where two copies diverge.
 import termlog { Batch, Term }
-import ./support/logs { TextLog, at, batch_of, entries_of, entry, terms_of, unsaved_log }
+import ./support/logs {
+  TextLog, at, batch_of, entries_of, entry, restored_log, terms_of, unsaved_log,
+}
 
 test "a batch that overlaps the end adds only what's new" {
   var log = unsaved_log([1, 1])
@@ -57,6 +59,14 @@ test "a refusal's hint skips the terms that the sender can't have" {
   expect log.accept(batch_of(at(6, 3), [])) == :refused(at(4, 3))
   expect log.accept(batch_of(at(90, 5), [])) == :refused(at(6, 4))
   expect log.last() == at(6, 4) and log.committed == 0
+}
+
+test "the last possible match has no later index or term, and isn't inside the snapshot" {
+  log = restored_log(after: at(2, 1), [3, 3, 5])
+  expect log.last_possible_match(at(9, 4)) == at(4, 3)
+  expect log.last_possible_match(at(3, 9)) == at(3, 3)
+  expect log.last_possible_match(at(4, 2)) == at(2, 1)
+  expect log.last_possible_match(each(at(1, 1), at(9, 0))) is none
 }
 
 test "a batch has at most as many entries as were asked for" {

@@ -1,7 +1,8 @@
 // The leader's side. A leads B and C, with 2 entries to a batch and a window of 2.
 import termlog { Leader, MessageId, Reply, Term }
 import ./support/logs {
-  TextLog, TextMessage, answer, at, batch_of, compact_through, restored_log, save, saved_log,
+  TextLog, TextMessage, answer, at, batch_of, compact_through, entries_of, restored_log, save,
+  saved_log, write_of,
 }
 
 const to_b = 0
@@ -177,6 +178,38 @@ test "a reply that comes between a retry and its empty batch only acknowledges" 
   a.sends_one(to_b, if reply.outcome is :refused(_) { "snapshot 5:1" } else { "entry 6" })
 }
 
+test "a search that goes on from a hint outlasts a retry" {
+  var a = lead(saved_log([1, 1, 1]), term: 3, followers: 1)
+  var b = restored_log(after: at(2, 1), [2, 2])
+  a.append_and_save(1)
+  refusal = answer(edit b, a.sends_one(to_b, "empty after 3:1"))
+  expect refusal.outcome == :refused(at(2, 1))
+  a.hear(refusal)
+  q = a.sends_one(to_b, "empty after 2:1")
+  a.leader.retry(to_b)
+  a.sends_one(to_b, "empty after 2:1")
+
+  a.hear(answer(edit b, q))
+  reply = answer(edit b, a.sends_one(to_b, "entries 3 to 4"))
+  expect reply.outcome == :truncated(at(4, 3))
+  a.hear(reply)
+  expect a.log.committed == 4
+}
+
+test "a retry straight after the reply that ends a search starts another" {
+  var a = lead(saved_log([]), term: 1, followers: 1), b = saved_log([])
+  a.append_and_save(1)
+  reply_to_p = answer(edit b, a.sends_one(to_b, "empty after 0:0"))
+  a.hear(reply_to_p)
+  a.leader.retry(to_b)
+  q = a.sends_one(to_b, "empty after 0:0")
+
+  a.hear(reply_to_p)
+  a.sends(to_b, [])
+  a.hear(answer(edit b, q))
+  a.sends_one(to_b, "entry 1")
+}
+
 test "a retry while streaming starts a new search, which the batches' replies don't end" {
   var a = lead(saved_log([]), term: 1, followers: 1), b = saved_log([])
   a.append_and_save(5)
@@ -338,6 +371,41 @@ test "half isn't a majority, however often a reply arrives" {
   for _ in 0..3 { expect not a.leader.take_reply(edit a.log, reply) }
   expect a.log.committed == 0
   expect a.leader.take_reply(edit a.log, a.send_only_entry(to_c)) and a.log.committed == 1
+}
+
+test "a leader of five commits what any two followers have acknowledged" {
+  var a = lead(saved_log([]), term: 1, followers: 4)
+  a.append_and_save(4)
+
+  // These are B's, C's and D's replies to each of two batches. E is silent.
+  var replies = List<List<Reply>>()
+  for follower in 0..3 {
+    var log = saved_log([])
+    a.hear(answer(edit log, a.sends_one(follower, "empty after 0:0")))
+    batches = a.sends(follower, ["entries 1 to 2", "entries 3 to 4"])
+    replies.push(batches.map(batch => answer(edit log, batch)))
+  }
+
+  a.hear(replies[0][1])
+  expect a.log.committed == 0
+  a.hear(replies[1][0])
+  expect a.log.committed == 2
+  a.hear(replies[2][1])
+  expect a.log.committed == 4
+}
+
+test "a leader that has dropped a write commits once it has made up for it, and is asked to" {
+  var a = lead_with_unsaved_entry(followers: 1)
+  _ = write_of(edit a.log)
+  a.log.mark_dropped()
+  a.hear(a.send_only_entry(to_b))
+  expect a.leader.acknowledged(to_b) == 1 and a.log.committed == 0
+
+  write = write_of(edit a.log)
+  expect write.after == 0 and write.entries == entries_of([1])
+  expect a.log.mark_saved(write.id) and a.log.committed == 0
+  expect a.leader.commit(edit a.log) and a.log.committed == 1
+  a.sends_one(to_b, "empty after 1:1")
 }
 
 test "a reply that changes nothing doesn't commit the leader's own save" {

@@ -12,6 +12,14 @@ test "a restored log is saved, and replays its entries as they're committed agai
   expect log.next_to_apply() is some(:run(entries)) and entries == log.entries
 }
 
+test "a restored entry can't be marked as applied until it's committed again" {
+  var log = restored_log(after: at(5, 2), [2, 3])
+  expect log.mark_applied(6) fails :not_ready
+  expect log.commit(at(7, 3))
+  log.mark_applied(6)
+  expect log.next_to_apply() is some(:run(entries)) and entries == entries_of([3])
+}
+
 // Has the log accept this as its first entry, and hands out the write.
 fn write_first(edit log: TextLog, first: Entry<Text>, committed: Index = 0) -> Write<Text, Text> {
   _ = log.accept(Batch { after: at(0, 0), entries: [first], committed })

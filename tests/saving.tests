@@ -1,6 +1,6 @@
 // Writes, and the notices that they're durable.
 import termlog { Term, WriteId }
-import ./support/logs { TextLog, at, batch_of, saved_log, unsaved_log, write_of }
+import ./support/logs { TextLog, at, batch_of, entries_of, saved_log, unsaved_log, write_of }
 
 test "each entry is handed to storage once, and is saved when the notice comes" {
   var log = unsaved_log([1, 1])
@@ -41,6 +41,17 @@ test "a late notice is ignored only if its own entries were replaced" {
   _ = log.accept(batch_of(at(1, 1), [2, 2]))
   expect not log.mark_saved(replaced.id) and log.saved() == 0
   expect log.mark_saved(kept.id) and log.saved() == 1
+}
+
+test "a write that's partly replaced has its other entries saved by the next write's notice" {
+  var log = unsaved_log([1, 1, 1])
+  first = write_of(edit log)
+  _ = log.accept(batch_of(at(2, 1), [2]))
+  expect not log.mark_saved(first.id) and log.saved() == 0
+
+  second = write_of(edit log)
+  expect second.after == 2 and second.entries == entries_of([2]) and second.snapshot is none
+  expect log.mark_saved(second.id) and log.saved() == 3
 }
 
 test "a late notice is ignored even if the replaced entry has come back" {

@@ -86,6 +86,19 @@ test "a leader's snapshot spares the notice of a write whose entries are all com
   expect log.mark_saved(kept.id) and log.saved() == 1
 }
 
+test "of two snapshots from leaders, only the later is written and loaded" {
+  var log = TextLog.new("")
+  later = snapshot_at(9, 3)
+  for sent in [snapshot_at(5, 2), later] { expect log.install(sent) == :installed(sent.last) }
+  expect not log.compact(7, "stale")
+
+  write = write_of(edit log)
+  expect write.after == 9 and write.snapshot == later and write.entries == []
+  expect log.next_to_apply() is none
+  expect log.mark_saved(write.id)
+  expect log.next_to_apply() is some(:load(found)) and found == later
+}
+
 test "a snapshot that matches the log only commits" {
   var log = compacted_log([1, 1, 2, 2], through: 2)
   expect log.install(snapshot_at(1, 1)) == :ignored(at(1, 1))
