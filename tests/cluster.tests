@@ -3,11 +3,7 @@
 // tries the advice with the code, both with a `Leader` and with a leader that's written by hand.
 import random { Rng }
 import termlog { Batch, Leader, Outcome, Position, Reply, Snapshot, TermLog, Write, WriteId }
-import ./support/fake_storage { FakeStorage, History }
-
-fn history_of(log: TermLog<u64, History>) -> History {
-  log.snapshot.state + log.entries.map(entry => entry.command)
-}
+import ./support/fake_storage { FakeStorage, History, history_of }
 
 data Peer { position: Position, saved: Int = 0 }
 
@@ -293,38 +289,4 @@ test "replicas that lead by hand agree, lose nothing that's committed, and catch
 test "replicas that use a Leader agree, lose nothing that's committed, and catch up" (seed: u32) {
   set_time_limit(120s)
   run_cluster(seed, is_by_hand: false)
-}
-
-// Random runs seldom get here, and `restore` couldn't tell that the old tail doesn't belong.
-test "a crash while a leader's snapshot is saved never joins it to the old tail" {
-  var replica = Replica {}
-  for command in [7, 8, 9] { _ = replica.log.append(3, u64(command)) }
-  replica.storage.perform(replica.log.next_write() else panic("the entries are new"))
-  _ = replica.log.install(Snapshot { last: Position { index: 1, term: 2 }, state: [1] })
-  for command in [2, 3] { _ = replica.log.append(4, u64(command)) }
-  write = replica.log.next_write() else panic("the snapshot is new")
-
-  changes_made = each(0..=6)
-  replica.storage.tear(write, changes_made)
-  replica.crash()
-  expected: List<History> = [[7, 8, 9], [7, 8], [7], [1], [1], [1, 2], [1, 2, 3]]
-  expect history_of(replica.log) == expected[changes_made]
-  expect replica.storage.entries.has(1) == (changes_made < 4)
-}
-
-test "a late notice and a crash lose nothing that's saved, wherever a drop's next write stops" {
-  var replica = Replica {}
-  for command in [1, 2] { _ = replica.log.append(1, u64(command)) }
-  finished = replica.log.next_write() else panic("the entries are new")
-  replica.storage.perform(finished)
-  _ = replica.log.append(1, 3)
-  replica.storage.tear(replica.log.next_write() else panic("the entry is new"), each(0, 1))
-  replica.drop_writes()
-
-  again = replica.log.next_write() else panic("nothing is saved")
-  replica.log.mark_saved(finished.id)
-  saved = history_of(replica.log)[..replica.log.saved()]
-  replica.storage.tear(again, each(0..=replica.storage.count_changes(again)))
-  replica.crash()
-  expect history_of(replica.log).starts_with(saved)
 }

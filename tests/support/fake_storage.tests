@@ -4,6 +4,12 @@ import termlog { Entry, Position, Snapshot, TermLog, Write }
 // The application's state is just the list of commands that it has run.
 pub type History = List<u64>
 
+pub type HistoryLog = TermLog<u64, History>
+
+pub fn history_of(log: HistoryLog) -> History {
+  log.snapshot.state + log.entries.map(entry => entry.command)
+}
+
 pub data FakeStorage {
   snapshot: Snapshot<History> = Snapshot { last: Position { index: 0, term: 0 }, state: [] },
   entries: Map<Int, Entry<u64>> = Map(),
@@ -52,14 +58,14 @@ pub fn FakeStorage.perform(edit self, write: Write<u64, History>) {
   @tear(write, @count_changes(write))
 }
 
-pub fn FakeStorage.restart(edit self) -> TermLog<u64, History> {
+pub fn FakeStorage.restart(edit self) -> HistoryLog {
   log = @load()
   @restarts += 1
   log
 }
 
 // The log that the next restart would begin with.
-pub fn FakeStorage.load(self) -> TermLog<u64, History> {
+pub fn FakeStorage.load(self) -> HistoryLog {
   first_index = @snapshot.last.index + 1
   var entries = List<Entry<u64>>()
   while @entries.get(first_index + entries.size) is some(entry) { entries.push(entry) }
