@@ -1,4 +1,4 @@
-// Tracks how much of a log is saved, while writes to storage are still in flight.
+// Tracks what storage has of a log, what's on its way there, and what it's still owed.
 
 // A log's count of restarts, a write's number, and the index and term at which the log then ended.
 //
@@ -22,11 +22,21 @@ fn Pending.of(id: WriteId) -> Pending {
   Pending { number: id.number, through: id.through, term: id.term }
 }
 
+// How far a log's snapshot has got on its way to storage.
+pub type SnapshotStatus =
+  | unwritten
+  | handed_out(Int)  // This is the number of the first write that brought it.
+  | stored
+
+// What the next write has to bring: the entries after an index, and perhaps the snapshot.
+pub data Owed { after: Int, has_snapshot: Bool }
+
 pub type Progress {
   pub readonly restarts: Int,
   pub readonly saved: Int,
   // The next write's entries start after this index, unless it has a drop to make up for.
   pub readonly handed_out: Int,
+  pub readonly snapshot: SnapshotStatus = :stored,
   // Whether storage has dropped its unfinished writes since the latest was handed out.
   pub readonly has_dropped: Bool = false,
   // The writes whose notices would count. Some may have been dropped, but there's no telling which.
@@ -47,15 +57,34 @@ pub fn Progress.new(saved: Int, restarts: Int) -> Progress {
   Progress { restarts, saved, handed_out: saved }
 }
 
-// Returns an id that no earlier write had.
-pub fn Progress.start_write(edit self, through: Int, term: Int) -> WriteId {
-  require through >= @handed_out
+// After a drop, nothing that was handed out can be counted on, unless a notice has come for it.
+pub fn Progress.owed(self, snapshot_index: Int) -> Owed {
+  if @has_dropped {
+    Owed { after: max(@saved, snapshot_index), has_snapshot: @snapshot != :stored }
+  } else {
+    Owed { after: @handed_out, has_snapshot: @snapshot == :unwritten }
+  }
+}
+
+// Records a write of all that's owed, and returns an id that no earlier write had. Without
+// `inline`, the call slows a long run of small writes.
+pub inline fn Progress.start_write(edit self, owed: Owed, through: Int, term: Int) -> WriteId {
+  require @saved <= owed.after <= through
 
   claim @awaits(result)
+  claim every id: WriteId {
+    id == result or @awaits(id) == ((old self).awaits(id) and id.through <= owed.after)
+  }
+
+  // The write deletes what's stored after its start, so no earlier write's notice can vouch for
+  // that any more, even if that write was finished.
+  if owed.after < @handed_out { remove_past(edit @pending, owed.after) }
 
   id = WriteId { restarts: @restarts, number: @next_number, through, term }
   @next_number += 1
   @handed_out = through
+  @has_dropped = false
+  if @snapshot == :unwritten { @snapshot = :handed_out(id.number) }
   @pending.push_back(Pending.of(id))
   id
 }
@@ -71,7 +100,8 @@ pub fn Progress.finish_write(edit self, id: WriteId) -> Bool {
   if id.restarts != @restarts { return false }
   at = @find(Pending.of(id)) else return false
   @saved = id.through
-  drop_oldest(edit @pending, at + 1)
+  if @snapshot is :handed_out(first) and id.number >= first { @snapshot = :stored }
+  remove_oldest(edit @pending, at + 1)
   true
 }
 
@@ -86,19 +116,6 @@ fn Progress.find(self, write: Pending) -> Size? {
   if @pending.get(at) == write { at } else { none }
 }
 
-fn drop_oldest(edit writes: Deque<Pending>, count: Size) {
-  require count <= writes.size
-
-  claim writes.size == old writes.size - count
-  claim every at in 0..writes.size { writes[at] == (old writes)[at + count] }
-
-  for dropped in 0..count {
-    invariant writes.size == old writes.size - dropped
-
-    writes.pop_front()
-  }
-}
-
 // Records that the entries after this index have been replaced.
 pub fn Progress.forget_after(edit self, kept: Int) {
   require kept >= 0
@@ -109,25 +126,17 @@ pub fn Progress.forget_after(edit self, kept: Int) {
 
   @saved = min(@saved, kept)
   @handed_out = min(@handed_out, kept)
-  drop_past(edit @pending, kept)
+  remove_past(edit @pending, kept)
   @cuts.push(kept)
 }
 
-pub fn Progress.mark_dropped(edit self) { @has_dropped = true }
-
-// Goes back to this index, to make up for a drop. The next write will delete what's stored after
-// it, so no earlier write's notice can vouch for that any more, even if that write was finished.
-pub fn Progress.rewind(edit self, after: Int) {
-  require after >= @saved
-
-  claim every id: WriteId {
-    @awaits(id) == ((old self).awaits(id) and id.through <= after)
-  }
-
-  @handed_out = after
-  @has_dropped = false
-  drop_past(edit @pending, after)
+// Records that the log has a new snapshot, which stands for the entries through this index.
+pub fn Progress.owe_snapshot(edit self, index: Int) {
+  @snapshot = :unwritten
+  @handed_out = max(@handed_out, index)
 }
+
+pub fn Progress.mark_dropped(edit self) { @has_dropped = true }
 
 // A point in the life of a log, after this many restarts and then this many replacements. An index
 // and a term can't show that an entry was never replaced, since it may have come back, or a
@@ -143,14 +152,20 @@ pub fn Progress.has_kept(self, through: Int, since: Stamp) -> Bool {
     and @cuts[since.cuts..].all(kept => kept >= through)
 }
 
-// Records that the next write will bring a snapshot in place of the entries through this index.
-pub fn Progress.skip_to(edit self, index: Int) {
-  require index >= @handed_out
+fn remove_oldest(edit writes: Deque<Pending>, count: Size) {
+  require count <= writes.size
 
-  @handed_out = index
+  claim writes.size == old writes.size - count
+  claim every at in 0..writes.size { writes[at] == (old writes)[at + count] }
+
+  for removed in 0..count {
+    invariant writes.size == old writes.size - removed
+
+    writes.pop_front()
+  }
 }
 
-fn drop_past(edit writes: Deque<Pending>, kept: Int) {
+fn remove_past(edit writes: Deque<Pending>, kept: Int) {
   claim writes.size <= old writes.size
   claim every at in 0..writes.size { writes[at] == (old writes)[at] }
   claim every at in writes.size..old writes.size { (old writes)[at].through > kept }

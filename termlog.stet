@@ -122,12 +122,6 @@ LogError is Shown {
   }
 }
 
-// How far a log's snapshot has got on its way to storage.
-type SnapshotStatus =
-  | unwritten
-  | handed_out(Int)  // This is the number of the first write that brought it.
-  | stored
-
 pub type TermLog<Command: Owned, State: Owned> {
   // Stands for the entries that are no longer held.
   pub readonly snapshot: Snapshot<State>,
@@ -136,7 +130,6 @@ pub type TermLog<Command: Owned, State: Owned> {
   pub readonly committed: Index,
   pub readonly applied: Index,
   saving: saving.Progress,
-  snapshot_status: SnapshotStatus = :stored,
 }
   claim terms_never_decrease(@snapshot.last.term, @entries)
   claim @snapshot.last.index <= @committed <= @snapshot.last.index + @entries.size
@@ -197,8 +190,8 @@ pub type TermLog<Command: Owned, State: Owned> {
 
   // Storage is owed each new snapshot, until a write takes it there.
   claim every pub method except [next_write, mark_saved] {
-    @snapshot_status
-      == if identical(@snapshot, old @snapshot) { old @snapshot_status } else { :unwritten }
+    @saving.snapshot
+      == if identical(@snapshot, old @snapshot) { old @saving.snapshot } else { :unwritten }
   }
 
   // It's also owed each entry that's new or has been replaced.
@@ -532,10 +525,9 @@ pub fn TermLog.install(edit self, take snapshot: Snapshot<State>) -> Outcome fai
 
   _ = @hint_for(end)  // This fails if the snapshot contradicts a committed entry.
   @saving.forget_after(@committed)
-  @saving.skip_to(end.index)
+  @saving.owe_snapshot(end.index)
   @entries.clear()
   @snapshot = snapshot
-  @snapshot_status = :unwritten
   @committed = end.index
   :installed(end)
 }
@@ -631,7 +623,7 @@ pub fn TermLog.next_write<Command: Owned + Copy, State: Owned + Copy>(
 ) -> Write<Command, State>? {
   spec was = old self
 
-  claim identical(self, TermLog { ..was, saving: @saving, snapshot_status: @snapshot_status })
+  claim identical(self, TermLog { ..was, saving: @saving })
   claim (result is none) == was.owes_nothing()
   claim if result is none { identical(self, was) } else { @owes_nothing() and not @has_dropped() }
   claim if result is some(write) {
@@ -646,10 +638,10 @@ pub fn TermLog.next_write<Command: Owned + Copy, State: Owned + Copy>(
       and write.id.term == @last().term
   }
 
-  claim if result is some(write) and was.snapshot_status == :unwritten {
-    @snapshot_status == :handed_out(write.id.number)
+  claim if result is some(write) and was.saving.snapshot == :unwritten {
+    @saving.snapshot == :handed_out(write.id.number)
   } else {
-    @snapshot_status == was.snapshot_status
+    @saving.snapshot == was.saving.snapshot
   }
 
   // It only voids the notices that would vouch for entries which it has storage delete.
@@ -659,20 +651,14 @@ pub fn TermLog.next_write<Command: Owned + Copy, State: Owned + Copy>(
     if was.has_issued(id) and @awaits(id) { id.through <= was.owes_after() }
   }
 
-  makes_up = @saving.has_dropped
-  after = if makes_up { max(@saved(), @snapshot.last.index) } else { @saving.handed_out }
-  has_snapshot = if makes_up { @snapshot_status != :stored } else { @snapshot_status == :unwritten }
+  owed = @saving.owed(@snapshot.last.index)
   end = @last()
-  if after == end.index and not has_snapshot { return none }
-
-  if makes_up { @saving.rewind(after) }
-  id = @saving.start_write(end.index, end.term)
-  if @snapshot_status == :unwritten { @snapshot_status = :handed_out(id.number) }
+  if owed.after == end.index and not owed.has_snapshot { return none }
   Write {
-    id,
-    after,
-    snapshot: if has_snapshot { @snapshot } else { none },
-    entries: @entries_after(after),
+    id: @saving.start_write(owed, end.index, end.term),
+    after: owed.after,
+    snapshot: if owed.has_snapshot { @snapshot } else { none },
+    entries: @entries_after(owed.after),
   }
 }
 
@@ -689,13 +675,11 @@ pub fn TermLog.mark_saved(edit self, id: WriteId) -> ignorable Bool {
 
   claim not @awaits(id)
   claim @saved() >= (old self).saved()
-  claim identical(self, TermLog { ..old self, saving: @saving, snapshot_status: @snapshot_status })
-  claim @snapshot_status
-    == if result and (old self).vouches_for_snapshot(id) { :stored } else { old @snapshot_status }
+  claim identical(self, TermLog { ..old self, saving: @saving })
+  claim @saving.snapshot
+    == if result and (old self).vouches_for_snapshot(id) { :stored } else { old @saving.snapshot }
 
-  if not @saving.finish_write(id) { return false }
-  if @snapshot_status is :handed_out(first) and id.number >= first { @snapshot_status = :stored }
-  true
+  @saving.finish_write(id)
 }
 
 // Records that storage has dropped all its unfinished writes, the oldest perhaps partly done, and
@@ -769,7 +753,7 @@ pub fn TermLog.compact(edit self, through: Index, take state: State) -> ignorabl
   if through > @applied { fail :not_applied }
   count = through - @snapshot.last.index
   @snapshot = Snapshot { last: end_of(@snapshot.last, @entries[..count]), state }
-  @snapshot_status = :unwritten
+  @saving.owe_snapshot(through)
   @entries.remove_range(0, count)
   true
 }
@@ -879,18 +863,18 @@ pub spec fn TermLog.owes_after(self) -> Int {
 }
 
 pub spec fn TermLog.owes_snapshot(self) -> Bool {
-  match @snapshot_status {
+  match @saving.snapshot {
     :unwritten => true
     :handed_out(_) => @has_dropped()
     :stored => false
   }
 }
 
-pub spec fn TermLog.is_snapshot_stored(self) -> Bool { @snapshot_status == :stored }
+pub spec fn TermLog.is_snapshot_stored(self) -> Bool { @saving.snapshot == :stored }
 
 // This write brought the snapshot, which isn't yet known to be stored, or came after one that did.
 pub spec fn TermLog.vouches_for_snapshot(self, id: WriteId) -> Bool {
-  @snapshot_status is :handed_out(first) and first <= id.number
+  @saving.snapshot is :handed_out(first) and first <= id.number
 }
 
 // There's a drop that no write has made up for yet.
