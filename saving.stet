@@ -42,8 +42,6 @@ pub type Progress {
   // The writes whose notices would count. Some may have been dropped, but there's no telling which.
   pending: Deque<Pending> = Deque(),
   pub readonly next_number: Int = 0,
-  // For each time that entries were replaced, the index of the last one that was kept.
-  pub readonly cuts: List<Int> = [],
 }
   claim 0 <= @saved <= @handed_out
   claim is_oldest_first(@pending)
@@ -127,7 +125,6 @@ pub fn Progress.forget_after(edit self, kept: Int) {
   @saved = min(@saved, kept)
   @handed_out = min(@handed_out, kept)
   remove_past(edit @pending, kept)
-  @cuts.push(kept)
 }
 
 // Records that the log has a new snapshot, which stands for the entries through this index.
@@ -137,20 +134,6 @@ pub fn Progress.owe_snapshot(edit self, index: Int) {
 }
 
 pub fn Progress.mark_dropped(edit self) { @has_dropped = true }
-
-// A point in the life of a log, after this many restarts and then this many replacements. An index
-// and a term can't show that an entry was never replaced, since it may have come back, or a
-// snapshot may now stand for the one that took its place.
-pub data Stamp { restarts: Int, cuts: Size }
-
-pub fn Progress.stamp(self) -> Stamp { Stamp { restarts: @restarts, cuts: @cuts.size } }
-
-// Whether there's been no restart since then, and no entry through this index has been replaced.
-pub fn Progress.has_kept(self, through: Int, since: Stamp) -> Bool {
-  since.restarts == @restarts
-    and since.cuts <= @cuts.size
-    and @cuts[since.cuts..].all(kept => kept >= through)
-}
 
 fn remove_oldest(edit writes: Deque<Pending>, count: Size) {
   require count <= writes.size

@@ -74,7 +74,10 @@ pub data Reply {
   stamp: Stamp,
 }
 
-pub type Stamp = saving.Stamp
+// A point in the life of a log, after this many restarts and then this many replacements. An index
+// and a term can't show that an entry was never replaced, since it may have come back, or a
+// snapshot may now stand for the one that took its place.
+pub data Stamp { restarts: Int, cuts: Size }
 
 pub Message<C: Owned + Json, S: Owned + Json> is Json
 pub Reply is Json
@@ -130,6 +133,9 @@ pub type TermLog<Command: Owned, State: Owned> {
   pub readonly committed: Index,
   pub readonly applied: Index,
   saving: saving.Progress,
+  // For each time that entries were replaced, the index of the last one that was kept. This lets
+  // `renew` tell whether a reply is still true.
+  cuts: List<Int> = [],
 }
   claim terms_never_decrease(@snapshot.last.term, @entries)
   claim @snapshot.last.index <= @committed <= @snapshot.last.index + @entries.size
@@ -232,7 +238,7 @@ pub type TermLog<Command: Owned, State: Owned> {
   }
 
   // Only a leader's batch or snapshot counts as replacing entries.
-  claim every pub method except [accept, install, receive] { @saving.cuts == old @saving.cuts }
+  claim every pub method except [accept, install, receive] { @cuts == old @cuts }
 
   // A log keeps the count of restarts that it was made with.
   claim every pub method { @restarts() == (old self).restarts() }
@@ -436,6 +442,7 @@ pub fn TermLog.accept(edit self, take batch: Batch<Command>) -> Outcome fails Lo
     if kept < @last().index {
       outcome = :truncated(end)
       @saving.forget_after(kept)
+      @cuts.push(kept)
       @entries.truncate(kept - @snapshot.last.index)
     }
 
@@ -526,6 +533,7 @@ pub fn TermLog.install(edit self, take snapshot: Snapshot<State>) -> Outcome fai
   _ = @hint_for(end)  // This fails if the snapshot contradicts a committed entry.
   @saving.forget_after(@committed)
   @saving.owe_snapshot(end.index)
+  @cuts.push(@committed)
   @entries.clear()
   @snapshot = snapshot
   @committed = end.index
@@ -549,7 +557,8 @@ pub fn TermLog.receive(edit self, take message: Message<Command, State>) -> Repl
     :snapshot(snapshot) => @install(snapshot)
   }
 
-  Reply { to: message.id, outcome, acknowledged: @saved_of(outcome), stamp: @saving.stamp() }
+  stamp = Stamp { restarts: @saving.restarts, cuts: @cuts.size }
+  Reply { to: message.id, outcome, acknowledged: @saved_of(outcome), stamp }
 }
 
 // Brings one of this log's replies up to date after a save. It acknowledges nothing if the
@@ -566,8 +575,15 @@ pub fn TermLog.renew(self, reply: Reply) -> Reply {
     }
 
   end = reply.outcome.position()
-  is_intact = @agrees_with(end) and @saving.has_kept(end.index, since: reply.stamp)
+  is_intact = @agrees_with(end) and @is_uncut(end.index, since: reply.stamp)
   Reply { ..reply, acknowledged: if is_intact { @saved_of(reply.outcome) } else { 0 } }
+}
+
+// Whether there's been no restart since then, and no entry through this index has been replaced.
+fn TermLog.is_uncut(self, through: Int, since: Stamp) -> Bool {
+  since.restarts == @saving.restarts
+    and since.cuts <= @cuts.size
+    and @cuts[since.cuts..].all(kept => kept >= through)
 }
 
 fn TermLog.saved_of(self, outcome: Outcome) -> Index {
@@ -896,13 +912,12 @@ pub spec fn TermLog.may_acknowledge(self, outcome: Outcome) -> Int {
 }
 
 pub spec fn TermLog.has_stamped(self, stamp: Stamp) -> Bool {
-  stamp.restarts == @restarts() and stamp.cuts <= @saving.cuts.size
+  stamp.restarts == @restarts() and stamp.cuts <= @cuts.size
 }
 
 // Since this log made the stamp, it has recorded no replacement of an entry through this index.
 pub spec fn TermLog.has_kept(self, through: Int, since: Stamp) -> Bool {
-  @has_stamped(since)
-    and every cut in since.cuts..@saving.cuts.size { @saving.cuts[cut] >= through }
+  @has_stamped(since) and every cut in since.cuts..@cuts.size { @cuts[cut] >= through }
 }
 
 // Each reply whose outcome is at this index, and could be renewed, still can.
