@@ -9,6 +9,8 @@ import json { Json }
 import ./leading
 import ./saving
 
+part messages, following, specs
+
 // Entries are numbered from 1. Index 0 is the place before the first.
 pub type Index = Int where it >= 0
 
@@ -28,59 +30,11 @@ pub data Entry<Command: Owned> { term: Term, command: Command }
 // The application's state after every entry through `last`.
 pub data Snapshot<State: Owned> { last: Position, state: State }
 
-// What a leader sends: some entries, the one that they follow, and how far it has committed.
-pub data Batch<Command: Owned> {
-  after: Position,
-  entries: List<Entry<Command>>,
-  committed: Index = 0,
-}
-
-// What `accept` or `install` did. Unless it refused, the log now matches the sender's through the
-// position.
-pub type Outcome =
-  | appended(Position)
-  | truncated(Position)  // A conflicting tail was dropped, and the batch's entries took its place.
-  | ignored(Position)    // The log already had all that was sent.
-  | installed(Position)  // A snapshot took the place of the whole log.
-  | refused(Position)    // The log lacks the entry that the batch follows. This is the hint.
-
-// Where the sender should go on from, by passing it to `batch_for`.
-pub fn Outcome.position(self) -> Position {
-  match self {
-    :appended(at) | :truncated(at) | :ignored(at) | :installed(at) | :refused(at) => at
-  }
-}
-
 // Tracks a leader's followers, builds their messages, and commits what a majority has saved.
 pub type Leader = leading.Leader
 
 // The most entries in a batch, or the most messages unanswered.
 pub type Limit = leading.Limit
-
-// Names one of a leader's messages. Followers are numbered from 0, and each one's messages from 1.
-pub data MessageId { term: Term, follower: Int, number: Int }
-
-pub type Body<Command: Owned, State: Owned> = batch(Batch<Command>) | snapshot(Snapshot<State>)
-
-// What a `Leader` sends, for a follower to pass to `receive`.
-pub data Message<Command: Owned, State: Owned> { id: MessageId, body: Body<Command, State> }
-
-pub data Reply {
-  to: MessageId,
-  outcome: Outcome,
-  // The follower has saved the leader's log through this index.
-  acknowledged: Index,
-  // Lets `renew` tell what has been replaced since. The leader doesn't look at it.
-  stamp: Stamp,
-}
-
-// A point in the life of a log, after this many restarts and then this many replacements. An index
-// and a term can't show that an entry was never replaced, since it may have come back, or a
-// snapshot may now stand for the one that took its place.
-pub data Stamp { restarts: Int, cuts: Size }
-
-pub Message<C: Owned + Json, S: Owned + Json> is Json
-pub Reply is Json
 
 // Names one write of one log. A log with another count of restarts never takes it for its own. One
 // with the same count could, but only if a write of its own ends at the same entry, and has as many
@@ -362,124 +316,6 @@ pub fn TermLog.append(edit self, term: Term, take command: Command) -> Position 
   @last()
 }
 
-// Takes a leader's batch. The caller has to drop batches from deposed leaders first.
-pub fn TermLog.accept(edit self, take batch: Batch<Command>) -> Outcome fails LogError {
-  spec was = old self
-  spec sent = old batch
-  spec sent_end = sent.after.index + sent.entries.size
-  spec follows = was.holds(sent.after.index, sent.after.term)
-  spec respects_committed = if follows {
-    was.matches(sent, was.committed)
-  } else {
-    not was.committed_rules_out(sent.after)
-  }
-
-  claim succeeds == (can_follow(sent.after, sent.entries) and respects_committed)
-  claim (fails :out_of_indexes) == (sent_end > Int.max_value())
-  claim (fails :conflicts_with_committed) == (fails and can_follow(sent.after, sent.entries))
-  claim if fails {
-    fails :out_of_indexes | :term_decreases | :conflicts_with_committed
-  }
-
-  claim if fails or not follows { identical(self, was) }
-  claim identical(@snapshot, was.snapshot)
-  claim if succeeds and not follows {
-    result is :refused(hint) and was.last_possible_match(sent.after) == hint
-  }
-
-  claim if succeeds and follows {
-    result.position() == end_of(sent.after, sent.entries)
-      and @holds(sent_end, result.position().term)
-      and @matches(sent, sent_end)
-      and @committed == max(was.committed, min(sent.committed, sent_end))
-  }
-
-  claim if succeeds and follows {
-    if was.matches(sent, sent_end) {
-      result is :ignored(_) and identical(self, TermLog { ..was, committed: @committed })
-    } else if was.matches(sent, was.last().index) {
-      result == :appended(@last())
-    } else {
-      result == :truncated(@last())
-    }
-  }
-
-  // No entry is lost unless the batch conflicts with it, or with one before it.
-  claim every offset, entry in was.entries {
-    if was.matches(sent, was.snapshot.last.index + offset + 1) {
-      offset < @entries.size and identical(@entries[offset], entry)
-    }
-  }
-
-  // From there on, the entries are the batch's own.
-  claim every offset, entry in sent.entries {
-    index = sent.after.index + offset + 1
-    not (succeeds and follows)
-      or was.matches(sent, index)
-      or identical(@entries.get(index - @snapshot.last.index - 1), some(entry))
-  }
-
-  // Whatever comes before the first conflict stays saved, or on its way to being saved.
-  claim every through: Int {
-    if was.matches(sent, through) { @keeps_saving(was, through) }
-  }
-
-  // Its replies can still be renewed, too.
-  claim every through: Int {
-    if was.matches(sent, through) { @keeps_replies(was, through) }
-  }
-
-  check_run(batch.after, batch.entries)
-  if not @agrees_with(batch.after) { return :refused(@hint_for(batch.after)) }
-
-  end = end_of(batch.after, batch.entries)
-  shared = @count_shared(batch)
-  var outcome = Outcome.ignored(end)
-  if shared < batch.entries.size {
-    kept = batch.after.index + shared
-    if kept < @committed { fail :conflicts_with_committed }
-    outcome = :appended(end)
-    if kept < @last().index {
-      outcome = :truncated(end)
-      @saving.forget_after(kept)
-      @cuts.push(kept)
-      @entries.truncate(kept - @snapshot.last.index)
-    }
-
-    batch.entries.remove_range(0, shared)
-    @entries.append(take batch.entries)
-  }
-
-  // Entries past the batch's end may not be the leader's, however far the leader has committed.
-  @committed = max(@committed, min(batch.committed, end.index))
-  outcome
-}
-
-// Like `has`, but it allows for what the snapshot stands for. Those entries are committed, so every
-// leader has them, and all that's still known of their terms is that none is above the snapshot's.
-fn TermLog.agrees_with(self, position: Position) -> Bool {
-  if position.index < @snapshot.last.index { return position.term <= @snapshot.last.term }
-  @has(position)
-}
-
-// Counts the entries at the start of a batch that the log already has.
-fn TermLog.count_shared(self, batch: Batch<Command>) -> Size {
-  require batch.entries.size <= Int.max_value() - batch.after.index
-
-  for offset, entry in batch.entries {
-    index = batch.after.index + offset + 1
-    if not @agrees_with(Position { index, term: entry.term }) { return offset }
-  }
-
-  batch.entries.size
-}
-
-fn TermLog.hint_for(self, missing: Position) -> Position fails LogError {
-  hint = @last_possible_match(missing) else fail :conflicts_with_committed
-  if missing.index <= @committed or hint.index < @committed { fail :conflicts_with_committed }
-  hint
-}
-
 // Finds the last entry that this log could share with a copy that ends at `other`. That copy has no
 // later index or term, so those terms are skipped whole. Returns none if the search ends before the
 // snapshot's last entry.
@@ -494,100 +330,6 @@ pub fn TermLog.last_possible_match(self, other: Position) -> Position? {
   if other.index < start.index or other.term < start.term { return none }
   candidates = @entries.first_items(other.index - start.index)
   end_of(start, candidates[..candidates.partition_point(entry => entry.term <= other.term)])
-}
-
-// Takes a leader's snapshot. If the log already has the snapshot's last entry, this only commits
-// through there, so a delayed snapshot loses none of the entries that follow it.
-pub fn TermLog.install(edit self, take snapshot: Snapshot<State>) -> Outcome fails LogError {
-  spec was = old self
-  spec sent = old snapshot
-  spec is_held = was.holds(sent.last.index, sent.last.term)
-
-  claim fails == (not is_held and was.committed_rules_out(sent.last))
-  claim if fails { fails :conflicts_with_committed }
-  claim if fails { identical(self, was) } else { @committed == max(was.committed, sent.last.index) }
-  claim if succeeds and is_held {
-    result == :ignored(sent.last) and identical(self, TermLog { ..was, committed: @committed })
-  }
-
-  claim if succeeds and not is_held {
-    result == :installed(sent.last) and identical(@snapshot, sent) and @entries.is_empty()
-  }
-
-  // Of the entries that were here, only the committed ones are known to be the leader's too.
-  claim if succeeds and not is_held {
-    @saved() <= was.committed and every id: WriteId {
-      if @awaits(id) { id.through <= was.committed }
-    }
-  }
-
-  claim @keeps_saving(was, was.committed)
-  claim every through in 0..=was.committed { @keeps_replies(was, through) }
-
-  end = snapshot.last
-  if @agrees_with(end) {
-    @committed = max(@committed, end.index)
-    return :ignored(end)
-  }
-
-  _ = @hint_for(end)  // This fails if the snapshot contradicts a committed entry.
-  @saving.forget_after(@committed)
-  @saving.owe_snapshot(end.index)
-  @cuts.push(@committed)
-  @entries.clear()
-  @snapshot = snapshot
-  @committed = end.index
-  :installed(end)
-}
-
-// Takes a leader's message, as `accept` or `install` does, and returns the reply to send back. The
-// caller has to drop messages from deposed leaders first.
-pub fn TermLog.receive(edit self, take message: Message<Command, State>) -> Reply fails LogError {
-  claim if fails or result.outcome is :refused(_) { identical(self, old self) }
-  claim if old message.body is :batch(_) { identical(@snapshot, old @snapshot) }
-  claim if succeeds {
-    result.to == old message.id
-      and result.acknowledged == @may_acknowledge(result.outcome)
-      and @has_stamped(result.stamp)
-      and @renew(result) == result
-  }
-
-  outcome = match take message.body {
-    :batch(batch) => @accept(batch)
-    :snapshot(snapshot) => @install(snapshot)
-  }
-
-  stamp = Stamp { restarts: @saving.restarts, cuts: @cuts.size }
-  Reply { to: message.id, outcome, acknowledged: @saved_of(outcome), stamp }
-}
-
-// Brings one of this log's replies up to date after a save. It acknowledges nothing if the
-// outcome's entry has since been replaced, or if the reply is from before a restart.
-pub fn TermLog.renew(self, reply: Reply) -> Reply {
-  spec at = reply.outcome.position()
-
-  claim result == Reply { ..reply, acknowledged: result.acknowledged }
-  claim result.acknowledged
-    == if @holds(at.index, at.term) and @has_kept(at.index, reply.stamp) {
-      @may_acknowledge(reply.outcome)
-    } else {
-      0
-    }
-
-  end = reply.outcome.position()
-  is_intact = @agrees_with(end) and @is_uncut(end.index, since: reply.stamp)
-  Reply { ..reply, acknowledged: if is_intact { @saved_of(reply.outcome) } else { 0 } }
-}
-
-// Whether there's been no restart since then, and no entry through this index has been replaced.
-fn TermLog.is_uncut(self, through: Int, since: Stamp) -> Bool {
-  since.restarts == @saving.restarts
-    and since.cuts <= @cuts.size
-    and @cuts[since.cuts..].all(kept => kept >= through)
-}
-
-fn TermLog.saved_of(self, outcome: Outcome) -> Index {
-  if outcome is :refused(_) { 0 } else { min(outcome.position().index, @saved()) }
 }
 
 // Builds a leader's next batch for a follower, from the position in that follower's latest Outcome,
@@ -801,135 +543,4 @@ fn end_of<Command: Owned>(start: Position, entries: [Entry<Command>]) -> Positio
   claim result.term == if entries.is_empty() { start.term } else { entries[entries.size - 1].term }
 
   Position { index: start.index + entries.size, term: entries.last()?.term else start.term }
-}
-
-// The claims above are written in these terms.
-
-pub spec fn terms_never_decrease<Command: Owned>(first: Int, entries: [Entry<Command>]) -> Bool {
-  every later in 0..entries.size {
-    first <= entries[later].term
-      and every earlier in 0..later { entries[earlier].term <= entries[later].term }
-  }
-}
-
-pub spec fn can_follow<Command: Owned>(start: Position, entries: [Entry<Command>]) -> Bool {
-  start.index + entries.size <= Int.max_value() and terms_never_decrease(start.term, entries)
-}
-
-// Whether a log that ends at `end` could have this position.
-pub spec fn is_within(position: Position, end: Position) -> Bool {
-  position.index <= end.index and position.term <= end.term
-}
-
-// The log has an entry of this term at this index, or its snapshot may stand for one.
-pub spec fn TermLog.holds(self, index: Int, term: Int) -> Bool {
-  offset = index - @snapshot.last.index
-  if offset < 0 { return term <= @snapshot.last.term }
-  if offset == 0 { return term == @snapshot.last.term }
-  offset <= @entries.size and @entries[offset - 1].term == term
-}
-
-// For a position that this log lacks, whether a copy that has it must differ in a committed entry.
-pub spec fn TermLog.committed_rules_out(self, missing: Position) -> Bool {
-  missing.index <= @committed or (@term_at(@committed) is some(term) and missing.term < term)
-}
-
-// The log holds each of the batch's entries, as far as this index.
-pub spec fn TermLog.matches(self, batch: Batch<Command>, through: Int) -> Bool {
-  every offset, entry in batch.entries {
-    index = batch.after.index + offset + 1
-    index > through or @holds(index, entry.term)
-  }
-}
-
-// The entries through this index are as they were, apart from those that a snapshot now stands for.
-pub spec fn TermLog.keeps(self, before: TermLog<Command, State>, through: Int) -> Bool {
-  start = @snapshot.last.index
-  before.snapshot.last.index <= start
-    and (start > through or before.has(@snapshot.last))
-    and @shares_entries(before, through)
-}
-
-// From this log's snapshot through this index, the other log has the very same entries.
-pub spec fn TermLog.shares_entries(self, other: TermLog<Command, State>, through: Int) -> Bool {
-  every index in @snapshot.last.index + 1..=through { identical(@get(index), other.get(index)) }
-}
-
-// Whatever differs from this earlier version of the log will go into the next write.
-pub spec fn TermLog.owes_changes_since(self, written: TermLog<Command, State>) -> Bool {
-  written.snapshot.last.index <= @snapshot.last.index
-    and (@owes_snapshot() or identical(@snapshot, written.snapshot))
-    and @shares_entries(written, @owes_after())
-    and (not @owes_nothing() or @entries.size == written.entries.size)
-}
-
-// The log is as it was, except that it may have committed further.
-pub spec fn TermLog.only_commits(self, before: TermLog<Command, State>) -> Bool {
-  @committed >= before.committed and identical(self, TermLog { ..before, committed: @committed })
-}
-
-// All of the log has been handed to storage, and none of it is owed again.
-pub spec fn TermLog.owes_nothing(self) -> Bool {
-  @owes_after() == @snapshot.last.index + @entries.size and not @owes_snapshot()
-}
-
-// Storage is owed the entries after this index.
-pub spec fn TermLog.owes_after(self) -> Int {
-  if @has_dropped() { max(@saving.saved, @snapshot.last.index) } else { @saving.handed_out }
-}
-
-pub spec fn TermLog.owes_snapshot(self) -> Bool {
-  match @saving.snapshot {
-    :unwritten => true
-    :handed_out(_) => @has_dropped()
-    :stored => false
-  }
-}
-
-pub spec fn TermLog.is_snapshot_stored(self) -> Bool { @saving.snapshot == :stored }
-
-// This write brought the snapshot, which isn't yet known to be stored, or came after one that did.
-pub spec fn TermLog.vouches_for_snapshot(self, id: WriteId) -> Bool {
-  @saving.snapshot is :handed_out(first) and first <= id.number
-}
-
-// There's a drop that no write has made up for yet.
-pub spec fn TermLog.has_dropped(self) -> Bool { @saving.has_dropped }
-
-pub spec fn TermLog.restarts(self) -> Int { @saving.restarts }
-
-pub spec fn TermLog.has_issued(self, id: WriteId) -> Bool { id.number < @saving.next_number }
-
-// Whether a notice of this write would count.
-pub spec fn TermLog.awaits(self, id: WriteId) -> Bool { @saving.awaits(id) }
-
-// The lower of the outcome's index and what's saved, or nothing for a refusal.
-pub spec fn TermLog.may_acknowledge(self, outcome: Outcome) -> Int {
-  match outcome {
-    :refused(_) => 0
-    :appended(at) | :truncated(at) | :ignored(at) | :installed(at) => min(at.index, @saving.saved)
-  }
-}
-
-pub spec fn TermLog.has_stamped(self, stamp: Stamp) -> Bool {
-  stamp.restarts == @restarts() and stamp.cuts <= @cuts.size
-}
-
-// Since this log made the stamp, it has recorded no replacement of an entry through this index.
-pub spec fn TermLog.has_kept(self, through: Int, since: Stamp) -> Bool {
-  @has_stamped(since) and every cut in since.cuts..@cuts.size { @cuts[cut] >= through }
-}
-
-// Each reply whose outcome is at this index, and could be renewed, still can.
-pub spec fn TermLog.keeps_replies(self, before: TermLog<Command, State>, through: Int) -> Bool {
-  every stamp: Stamp {
-    if before.has_kept(through, stamp) { @has_kept(through, stamp) }
-  }
-}
-
-// Through this index, what was saved still is, and each notice that was awaited still is.
-pub spec fn TermLog.keeps_saving(self, before: TermLog<Command, State>, through: Int) -> Bool {
-  @saved() >= min(before.saved(), through) and every id: WriteId {
-    if id.through <= through and before.awaits(id) { @awaits(id) }
-  }
 }

@@ -6,7 +6,8 @@ cp -R ./*.stet laws proofs "$scratch"
 cd "$scratch"
 modules=$(ls ./*.stet | grep -v -e /package.stet -e /proved.stet)
 for module in $modules; do
-  echo 'pub fn planted<T: Owned + Copy>(items: [T]) -> T { items[0] }' >>"$module"
+  name=planted_in_$(basename "$module" .stet) # The parts of a module share their names.
+  echo "pub fn $name<T: Owned + Copy>(items: [T]) -> T { items[0] }" >>"$module"
 done
 
 status=0
