@@ -60,12 +60,12 @@ pub fn TermLog.accept(edit self, take batch: Batch<Command>) -> Outcome fails Lo
 
   // Whatever comes before the first conflict stays saved, or on its way to being saved.
   claim every through: Int {
-    if was.matches(sent, through) { @keeps_saving(was, through) }
+    if was.matches(sent, through) { @undoes_no_save(was, through) }
   }
 
   // Its replies can still be renewed, too.
   claim every through: Int {
-    if was.matches(sent, through) { @keeps_replies(was, through) }
+    if was.matches(sent, through) { @spoils_no_reply(was, through) }
   }
 
   check_run(batch.after, batch.entries)
@@ -144,8 +144,8 @@ pub fn TermLog.install(edit self, take snapshot: Snapshot<State>) -> Outcome fai
     }
   }
 
-  claim @keeps_saving(was, was.committed)
-  claim every through in 0..=was.committed { @keeps_replies(was, through) }
+  claim @undoes_no_save(was, was.committed)
+  claim every through in 0..=was.committed { @spoils_no_reply(was, through) }
 
   end = snapshot.last
   if @agrees_with(end) {
@@ -191,7 +191,7 @@ pub fn TermLog.renew(self, reply: Reply) -> Reply {
 
   claim result == Reply { ..reply, acknowledged: result.acknowledged }
   claim result.acknowledged
-    == if @holds(at.index, at.term) and @has_kept(at.index, reply.stamp) {
+    == if @holds(at.index, at.term) and @records_no_cut(at.index, reply.stamp) {
       @may_acknowledge(reply.outcome)
     } else {
       0

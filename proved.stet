@@ -79,12 +79,12 @@ fn make(edit log: TextLog, call: Call) {
 pub fn give_late_notice(edit log: TextLog, meanwhile: [Call]) -> Bool {
   spec end = (old log).last().index
 
-  claim if result { log.saved() == end and log.keeps(old log, end) }
+  claim if result { log.saved() == end and log.preserves_entries(old log, end) }
 
   write = log.next_write() else return false
   for call in meanwhile {
     invariant log.has_issued(write.id)
-    invariant if log.awaits(write.id) { log.keeps(old log, end) }
+    invariant if log.awaits(write.id) { log.preserves_entries(old log, end) }
 
     make(edit log, call) catch _ { continue }
   }

@@ -2,6 +2,8 @@
 // from the code that it checks, however alike they look.
 part of termlog
 
+// Entries
+
 pub spec fn terms_never_decrease<Command: Owned>(first: Int, entries: [Entry<Command>]) -> Bool {
   every later in 0..entries.size {
     first <= entries[later].term
@@ -39,25 +41,17 @@ pub spec fn TermLog.matches(self, batch: Batch<Command>, through: Int) -> Bool {
   }
 }
 
-// The entries through this index are as they were, apart from those that a snapshot now stands for.
-pub spec fn TermLog.keeps(self, before: TermLog<Command, State>, through: Int) -> Bool {
-  start = @snapshot.last.index
-  before.snapshot.last.index <= start
-    and (start > through or before.has(@snapshot.last))
-    and @shares_entries(before, through)
-}
-
 // From this log's snapshot through this index, the other log has the very same entries.
 pub spec fn TermLog.shares_entries(self, other: TermLog<Command, State>, through: Int) -> Bool {
   every index in @snapshot.last.index + 1..=through { identical(@get(index), other.get(index)) }
 }
 
-// Whatever differs from this earlier version of the log will go into the next write.
-pub spec fn TermLog.owes_changes_since(self, written: TermLog<Command, State>) -> Bool {
-  written.snapshot.last.index <= @snapshot.last.index
-    and (@owes_snapshot() or identical(@snapshot, written.snapshot))
-    and @shares_entries(written, @owes_after())
-    and (not @owes_nothing() or @entries.size == written.entries.size)
+// The entries through this index are as they were, apart from those that a snapshot now stands for.
+pub spec fn TermLog.preserves_entries(self, before: TermLog<Command, State>, through: Int) -> Bool {
+  start = @snapshot.last.index
+  before.snapshot.last.index <= start
+    and (start > through or before.has(@snapshot.last))
+    and @shares_entries(before, through)
 }
 
 // The log is as it was, except that it may have committed further.
@@ -65,10 +59,7 @@ pub spec fn TermLog.only_commits(self, before: TermLog<Command, State>) -> Bool 
   @committed >= before.committed and identical(self, TermLog { ..before, committed: @committed })
 }
 
-// All of the log has been handed to storage, and none of it is owed again.
-pub spec fn TermLog.owes_nothing(self) -> Bool {
-  @owes_after() == @snapshot.last.index + @entries.size and not @owes_snapshot()
-}
+// What storage is owed
 
 // Storage is owed the entries after this index.
 pub spec fn TermLog.owes_after(self) -> Int {
@@ -83,15 +74,25 @@ pub spec fn TermLog.owes_snapshot(self) -> Bool {
   }
 }
 
-pub spec fn TermLog.is_snapshot_stored(self) -> Bool { @saving.snapshot == :stored }
+// All of the log has been handed to storage, and none of it is owed again.
+pub spec fn TermLog.owes_nothing(self) -> Bool {
+  @owes_after() == @snapshot.last.index + @entries.size and not @owes_snapshot()
+}
 
-// This write brought the snapshot, which isn't yet known to be stored, or came after one that did.
-pub spec fn TermLog.vouches_for_snapshot(self, id: WriteId) -> Bool {
-  @saving.snapshot is :handed_out(first) and first <= id.number
+// Whatever differs from this earlier version of the log will go into the next write.
+pub spec fn TermLog.owes_changes_since(self, written: TermLog<Command, State>) -> Bool {
+  written.snapshot.last.index <= @snapshot.last.index
+    and (@owes_snapshot() or identical(@snapshot, written.snapshot))
+    and @shares_entries(written, @owes_after())
+    and (not @owes_nothing() or @entries.size == written.entries.size)
 }
 
 // There's a drop that no write has made up for yet.
 pub spec fn TermLog.has_dropped(self) -> Bool { @saving.has_dropped }
+
+pub spec fn TermLog.is_snapshot_stored(self) -> Bool { @saving.snapshot == :stored }
+
+// Notices
 
 pub spec fn TermLog.restarts(self) -> Int { @saving.restarts }
 
@@ -99,6 +100,20 @@ pub spec fn TermLog.has_issued(self, id: WriteId) -> Bool { id.number < @saving.
 
 // Whether a notice of this write would count.
 pub spec fn TermLog.awaits(self, id: WriteId) -> Bool { @saving.awaits(id) }
+
+// This write brought the snapshot, which isn't yet known to be stored, or came after one that did.
+pub spec fn TermLog.vouches_for_snapshot(self, id: WriteId) -> Bool {
+  @saving.snapshot is :handed_out(first) and first <= id.number
+}
+
+// Through this index, what was saved still is, and each notice that was awaited still is.
+pub spec fn TermLog.undoes_no_save(self, before: TermLog<Command, State>, through: Int) -> Bool {
+  @saved() >= min(before.saved(), through) and every id: WriteId {
+    if id.through <= through and before.awaits(id) { @awaits(id) }
+  }
+}
+
+// Replies
 
 // The lower of the outcome's index and what's saved, or nothing for a refusal.
 pub spec fn TermLog.may_acknowledge(self, outcome: Outcome) -> Int {
@@ -113,20 +128,31 @@ pub spec fn TermLog.has_stamped(self, stamp: Stamp) -> Bool {
 }
 
 // Since this log made the stamp, it has recorded no replacement of an entry through this index.
-pub spec fn TermLog.has_kept(self, through: Int, since: Stamp) -> Bool {
+pub spec fn TermLog.records_no_cut(self, through: Int, since: Stamp) -> Bool {
   @has_stamped(since) and every cut in since.cuts..@cuts.size { @cuts[cut] >= through }
 }
 
 // Each reply whose outcome is at this index, and could be renewed, still can.
-pub spec fn TermLog.keeps_replies(self, before: TermLog<Command, State>, through: Int) -> Bool {
+pub spec fn TermLog.spoils_no_reply(self, before: TermLog<Command, State>, through: Int) -> Bool {
   every stamp: Stamp {
-    if before.has_kept(through, stamp) { @has_kept(through, stamp) }
+    if before.records_no_cut(through, stamp) { @records_no_cut(through, stamp) }
   }
 }
 
-// Through this index, what was saved still is, and each notice that was awaited still is.
+// Earlier names, which users' own claims may still have. Don't use them in the package.
+
+pub spec fn TermLog.keeps(self, before: TermLog<Command, State>, through: Int) -> Bool {
+  @preserves_entries(before, through)
+}
+
 pub spec fn TermLog.keeps_saving(self, before: TermLog<Command, State>, through: Int) -> Bool {
-  @saved() >= min(before.saved(), through) and every id: WriteId {
-    if id.through <= through and before.awaits(id) { @awaits(id) }
-  }
+  @undoes_no_save(before, through)
+}
+
+pub spec fn TermLog.has_kept(self, through: Int, since: Stamp) -> Bool {
+  @records_no_cut(through, since)
+}
+
+pub spec fn TermLog.keeps_replies(self, before: TermLog<Command, State>, through: Int) -> Bool {
+  @spoils_no_reply(before, through)
 }

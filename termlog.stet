@@ -109,7 +109,7 @@ pub type TermLog<Command: Owned, State: Owned> {
 
   // A committed entry is never replaced.
   claim every pub method {
-    @committed >= old @committed and @keeps(old self, old @committed)
+    @committed >= old @committed and @preserves_entries(old self, old @committed)
   }
 
   // Nor is the snapshot that stands for such entries, except by a later one.
@@ -126,7 +126,7 @@ pub type TermLog<Command: Owned, State: Owned> {
   claim every pub method {
     every id: WriteId {
       if (old self).has_issued(id) and @awaits(id) {
-        (old self).awaits(id) and @keeps(old self, id.through)
+        (old self).awaits(id) and @preserves_entries(old self, id.through)
       }
     }
   }
@@ -139,13 +139,13 @@ pub type TermLog<Command: Owned, State: Owned> {
 
   // Nothing but a notice makes an entry count as saved.
   claim every pub method except [mark_saved] {
-    @saved() <= (old self).saved() and @keeps(old self, @saved())
+    @saved() <= (old self).saved() and @preserves_entries(old self, @saved())
   }
 
   // Only a leader's batch or snapshot takes back what's saved. Only those, and the write that makes
   // up for a drop, void a write's notice.
   claim every pub method except [accept, install, receive, next_write, mark_saved] {
-    @keeps_saving(old self, (old self).last().index)
+    @undoes_no_save(old self, (old self).last().index)
   }
 
   // Storage is owed each new snapshot, until a write takes it there.
@@ -178,8 +178,8 @@ pub type TermLog<Command: Owned, State: Owned> {
   claim every pub method {
     every stamp: Stamp {
       every through in 0..=(old self).last().index {
-        if (old self).has_stamped(stamp) and @has_kept(through, stamp) {
-          (old self).has_kept(through, stamp) and @keeps(old self, through)
+        if (old self).has_stamped(stamp) and @records_no_cut(through, stamp) {
+          (old self).records_no_cut(through, stamp) and @preserves_entries(old self, through)
         }
       }
     }
@@ -403,8 +403,8 @@ pub fn TermLog.next_write<Command: Owned + Copy, State: Owned + Copy>(
   }
 
   // It only voids the notices that would vouch for entries which it has storage delete.
-  claim @keeps_saving(was, was.owes_after())
-  claim if not was.has_dropped() { @keeps_saving(was, @last().index) }
+  claim @undoes_no_save(was, was.owes_after())
+  claim if not was.has_dropped() { @undoes_no_save(was, @last().index) }
   claim every id: WriteId {
     if was.has_issued(id) and @awaits(id) { id.through <= was.owes_after() }
   }
@@ -504,7 +504,7 @@ pub fn TermLog.compact(edit self, through: Index, take state: State) -> ignorabl
     @snapshot.last.index == through and identical(@snapshot.state, old state)
   }
 
-  claim @last() == (old self).last() and @keeps(old self, @last().index)
+  claim @last() == (old self).last() and @preserves_entries(old self, @last().index)
   claim @committed == old @committed and @applied == old @applied
 
   if through <= @snapshot.last.index { return false }

@@ -65,19 +65,22 @@ pub fn renew_late(edit log: TextLog, reply: Reply, meanwhile: [Call]) -> Reply {
   spec end = reply.outcome.position().index
   spec term = reply.outcome.position().term
   spec is_undisturbed = (old log).holds(end, term)
-    and (old log).has_kept(end, reply.stamp)
+    and (old log).records_no_cut(end, reply.stamp)
     and every call in meanwhile { call is not :accept(_) | :install(_) | :receive(_) }
 
   claim result.acknowledged <= min(end, log.saved())
-  claim if result.acknowledged > 0 { log.keeps(old log, end) }
+  claim if result.acknowledged > 0 { log.preserves_entries(old log, end) }
 
   // The log's own saves, commits and compactions never spoil a reply.
   claim if is_undisturbed { result.acknowledged == log.may_acknowledge(reply.outcome) }
 
   for call in meanwhile {
-    invariant if is_undisturbed { log.holds(end, term) and log.has_kept(end, reply.stamp) }
+    invariant if is_undisturbed {
+      log.holds(end, term) and log.records_no_cut(end, reply.stamp)
+    }
+
     invariant log.has_stamped(reply.stamp)
-    invariant if log.has_kept(end, reply.stamp) { log.keeps(old log, end) }
+    invariant if log.records_no_cut(end, reply.stamp) { log.preserves_entries(old log, end) }
 
     make(edit log, call) catch _ { continue }
   }

@@ -170,7 +170,7 @@ pub fn Replica.crash(edit self, restarts: RestartCount) {
   claim succeeds
 
   // Nothing that was saved is lost.
-  claim @run.log.last().index >= saved and lost.keeps(@run.log, saved)
+  claim @run.log.last().index >= saved and lost.preserves_entries(@run.log, saved)
 
   // Any of the lost log's notices may still come.
   claim identical(@old_writes, old @old_writes + old @run.writes)

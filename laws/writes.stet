@@ -101,7 +101,7 @@ spec fn stays_stored(
 
   (every n in done..writes.size { through <= writes[n].after }) and every n in done..versions.size {
     through <= versions[n].last().index
-      and log.keeps(versions[n], through)
+      and log.preserves_entries(versions[n], through)
       and (through < log.last().index or through == versions[n].last().index)
   }
 }
