@@ -33,9 +33,10 @@ pub fn TermLog.accept(edit self, take batch: Batch<Command>) -> Outcome fails Lo
       and @committed == max(was.committed, min(sent.committed, sent_end))
   }
 
+  // A repeated or delayed batch that matches the log leaves its entries as they were.
   claim if succeeds and follows {
     if was.matches(sent, sent_end) {
-      result is :ignored(_) and identical(self, TermLog { ..was, committed: @committed })
+      result is :ignored(_) and @only_commits(was)
     } else if was.matches(sent, was.last().index) {
       result == :appended(@last())
     } else {
@@ -129,9 +130,7 @@ pub fn TermLog.install(edit self, take snapshot: Snapshot<State>) -> Outcome fai
   claim fails == (not is_held and was.committed_rules_out(sent.last))
   claim if fails { fails :conflicts_with_committed }
   claim if fails { identical(self, was) } else { @committed == max(was.committed, sent.last.index) }
-  claim if succeeds and is_held {
-    result == :ignored(sent.last) and identical(self, TermLog { ..was, committed: @committed })
-  }
+  claim if succeeds and is_held { result == :ignored(sent.last) and @only_commits(was) }
 
   claim if succeeds and not is_held {
     result == :installed(sent.last) and identical(@snapshot, sent) and @entries.is_empty()

@@ -87,6 +87,26 @@ pub spec fn TermLog.owes_changes_since(self, written: TermLog<Command, State>) -
     and (not @owes_nothing() or @entries.size == written.entries.size)
 }
 
+// A new snapshot has yet to be written, and any other has got no further than it had.
+spec fn TermLog.tracks_new_snapshot(self, before: TermLog<Command, State>) -> Bool {
+  is_same = identical(@snapshot, before.snapshot)
+  @saving.snapshot == if is_same { before.saving.snapshot } else { :unwritten }
+}
+
+// No entry counts as handed out unless it already did, and hasn't been replaced since.
+spec fn TermLog.hands_out_nothing(self, before: TermLog<Command, State>) -> Bool {
+  @saving.handed_out <= max(before.saving.handed_out, @snapshot.last.index)
+    and @shares_entries(before, @saving.handed_out)
+}
+
+// The log's end isn't saved, and no write so far can save it. That has to be so whenever the end
+// moves, since storage may hold a tail that the log has lost.
+spec fn TermLog.needs_new_write(self) -> Bool {
+  @saved() < @last().index and every id: WriteId {
+    if @awaits(id) { id.through < @last().index }
+  }
+}
+
 // There's a drop that no write has made up for yet.
 pub spec fn TermLog.has_dropped(self) -> Bool { @saving.has_dropped }
 
@@ -104,6 +124,26 @@ pub spec fn TermLog.awaits(self, id: WriteId) -> Bool { @saving.awaits(id) }
 // This write brought the snapshot, which isn't yet known to be stored, or came after one that did.
 pub spec fn TermLog.vouches_for_snapshot(self, id: WriteId) -> Bool {
   @saving.snapshot is :handed_out(first) and first <= id.number
+}
+
+// Each awaited write ends at an entry that the log holds. A notice that says the snapshot is stored
+// also saves all that the snapshot stands for.
+spec fn TermLog.notices_fit(self) -> Bool {
+  start = @snapshot.last.index
+  (not @is_snapshot_stored() or start <= @saving.saved) and every id: WriteId {
+    if @awaits(id) {
+      @holds(id.through, id.term) and (not @vouches_for_snapshot(id) or start <= id.through)
+    }
+  }
+}
+
+// An earlier write's notice is only awaited if it was before, and none of its entries is replaced.
+spec fn TermLog.awaits_only_intact_writes(self, before: TermLog<Command, State>) -> Bool {
+  every id: WriteId {
+    if before.has_issued(id) and @awaits(id) {
+      before.awaits(id) and @preserves_entries(before, id.through)
+    }
+  }
 }
 
 // Through this index, what was saved still is, and each notice that was awaited still is.
@@ -130,6 +170,17 @@ pub spec fn TermLog.has_stamped(self, stamp: Stamp) -> Bool {
 // Since this log made the stamp, it has recorded no replacement of an entry through this index.
 pub spec fn TermLog.records_no_cut(self, through: Int, since: Stamp) -> Bool {
   @has_stamped(since) and every cut in since.cuts..@cuts.size { @cuts[cut] >= through }
+}
+
+// An earlier reply can only be renewed if it could before, and none of its entries is replaced.
+spec fn TermLog.records_every_cut(self, before: TermLog<Command, State>) -> Bool {
+  every stamp: Stamp {
+    every through in 0..=before.last().index {
+      if before.has_stamped(stamp) and @records_no_cut(through, stamp) {
+        before.records_no_cut(through, stamp) and @preserves_entries(before, through)
+      }
+    }
+  }
 }
 
 // Each reply whose outcome is at this index, and could be renewed, still can.

@@ -91,115 +91,68 @@ pub type TermLog<Command: Owned, State: Owned> {
   // `renew` tell whether a reply is still true.
   cuts: List<Int> = [],
 }
-  claim terms_never_decrease(@snapshot.last.term, @entries)
-  claim @snapshot.last.index <= @committed <= @snapshot.last.index + @entries.size
-  claim @snapshot.last.index + @entries.size <= Int.max_value()
-  claim @saving.handed_out <= @snapshot.last.index + @entries.size
-  claim @snapshot.last.index <= @saving.handed_out
-  claim @applied <= @committed and @applied <= @saving.saved
-  claim every id: WriteId {
-    if @awaits(id) { @holds(id.through, id.term) }
-  }
-
-  // A notice that says the snapshot is stored also saves all that the snapshot stands for.
-  claim if @is_snapshot_stored() { @snapshot.last.index <= @saving.saved }
-  claim every id: WriteId {
-    if @awaits(id) and @vouches_for_snapshot(id) { @snapshot.last.index <= id.through }
-  }
-
-  // A committed entry is never replaced.
+  // The four rules of SPEC.md come first. A committed entry is never replaced, and nor is the
+  // snapshot that stands for such entries, except by a later one.
   claim every pub method {
     @committed >= old @committed and @preserves_entries(old self, old @committed)
   }
 
-  // Nor is the snapshot that stands for such entries, except by a later one.
   claim every pub method {
     @snapshot.last.index > old @snapshot.last.index or identical(@snapshot, old @snapshot)
   }
 
-  // Only a leader's snapshot takes the place of entries that haven't been applied.
+  // A batch that matches the log never shortens it. That's about the batch, so `accept` claims it.
+
+  // A late notice is ignored if any of its write's entries has been replaced.
+  claim every pub method { @awaits_only_intact_writes(old self) }
+
+  // Terms never decrease along the log.
+  claim terms_never_decrease(@snapshot.last.term, @entries)
+
+  // Indexes: each mark is within the log, and only what's committed and saved is applied.
+  claim @snapshot.last.index + @entries.size <= Int.max_value()
+  claim @snapshot.last.index <= @committed <= @snapshot.last.index + @entries.size
+  claim @snapshot.last.index <= @saving.handed_out <= @snapshot.last.index + @entries.size
+  claim @applied <= @committed and @applied <= @saving.saved
+
+  // Applying: only the application says how far it has got, and it never goes back. Only a leader's
+  // snapshot takes the place of entries that haven't been applied.
+  claim every pub method { @applied >= old @applied }
+  claim every pub method except [mark_applied] { @applied == old @applied }
   claim every pub method except [install, receive] {
     @snapshot.last.index <= max(old @snapshot.last.index, @applied)
   }
 
-  // A notice is only awaited for as long as none of its write's entries has been replaced.
+  // Writes: storage is owed whatever a call changes. It's owed each new snapshot, each entry that's
+  // new or replaced, and all that a drop lost, until a write takes it there.
+  claim every pub method { @owes_changes_since(old self) }
   claim every pub method {
-    every id: WriteId {
-      if (old self).has_issued(id) and @awaits(id) {
-        (old self).awaits(id) and @preserves_entries(old self, id.through)
-      }
-    }
+    @last().index == (old self).last().index or @needs_new_write()
+  }
+  claim every pub method except [next_write, mark_saved] { @tracks_new_snapshot(old self) }
+  claim every pub method except [next_write] { @hands_out_nothing(old self) }
+  claim every pub method except [next_write, mark_dropped] {
+    @has_dropped() == (old self).has_dropped()
   }
 
-  claim every pub method {
-    every id: WriteId {
-      if (old self).has_issued(id) { @has_issued(id) }
-    }
-  }
-
-  // Nothing but a notice makes an entry count as saved.
+  // Notices: only a notice saves an entry, and it only vouches for what the log has. Only a
+  // leader's batch or snapshot takes back a save. Only those, and a drop's next write, void a
+  // notice.
+  claim @notices_fit()
+  claim every pub method { @saving.next_number >= old @saving.next_number }
+  claim every pub method { @restarts() == (old self).restarts() }
   claim every pub method except [mark_saved] {
     @saved() <= (old self).saved() and @preserves_entries(old self, @saved())
   }
 
-  // Only a leader's batch or snapshot takes back what's saved. Only those, and the write that makes
-  // up for a drop, void a write's notice.
   claim every pub method except [accept, install, receive, next_write, mark_saved] {
     @undoes_no_save(old self, (old self).last().index)
   }
 
-  // Storage is owed each new snapshot, until a write takes it there.
-  claim every pub method except [next_write, mark_saved] {
-    @saving.snapshot
-      == if identical(@snapshot, old @snapshot) { old @saving.snapshot } else { :unwritten }
-  }
-
-  // It's also owed each entry that's new or has been replaced.
-  claim every pub method except [next_write] {
-    @saving.handed_out <= max(old @saving.handed_out, @snapshot.last.index)
-      and @shares_entries(old self, @saving.handed_out)
-  }
-
-  // When the log's end moves, it takes a new write to save it. So a write is owed whenever storage
-  // may hold a tail that the log has lost.
-  claim every pub method {
-    @last().index == (old self).last().index
-      or (@saved() < @last().index and every id: WriteId {
-        if @awaits(id) { id.through < @last().index }
-      })
-  }
-
-  // A drop is only recorded when the caller says so, and stays so until a write makes up for it.
-  claim every pub method except [next_write, mark_dropped] {
-    @saving.has_dropped == old @saving.has_dropped
-  }
-
-  // A reply can only be renewed for as long as none of the entries up to its outcome is replaced.
-  claim every pub method {
-    every stamp: Stamp {
-      every through in 0..=(old self).last().index {
-        if (old self).has_stamped(stamp) and @records_no_cut(through, stamp) {
-          (old self).records_no_cut(through, stamp) and @preserves_entries(old self, through)
-        }
-      }
-    }
-  }
-
-  claim every pub method {
-    every stamp: Stamp {
-      if (old self).has_stamped(stamp) { @has_stamped(stamp) }
-    }
-  }
-
-  // Only a leader's batch or snapshot counts as replacing entries.
+  // Replies: each replacement is recorded for `renew`, and only a leader's message makes one.
+  claim every pub method { @records_every_cut(old self) }
+  claim every pub method { @cuts.size >= old @cuts.size }
   claim every pub method except [accept, install, receive] { @cuts == old @cuts }
-
-  // A log keeps the count of restarts that it was made with.
-  claim every pub method { @restarts() == (old self).restarts() }
-
-  // An applied entry is never offered again, and only the application says how far it has got.
-  claim every pub method { @applied >= old @applied }
-  claim every pub method except [mark_applied] { @applied == old @applied }
 
 // Makes an empty log, for an application that starts in this state. Its count of restarts is 0, so
 // every later start has to go through `restore`, even if storage is empty.
@@ -363,7 +316,7 @@ fn TermLog.entries_after(self, index: Index) -> [Entry<Command>] {
 pub fn TermLog.commit(edit self, through: Position) -> ignorable Bool {
   claim result == (@has(through) and through.index > old @committed)
   claim @committed == if result { through.index } else { old @committed }
-  claim identical(self, TermLog { ..old self, committed: @committed })
+  claim @only_commits(old self)
 
   if through.index <= @committed or not @has(through) { return false }
   @committed = through.index
