@@ -1,14 +1,22 @@
 // A leader's side of replication: what to send each follower next, and what its replies add up to.
 
 import ./termlog {
-  Batch, Body, Index, LogError, Message, MessageId, Position, Reply, Term, TermLog,
+  Batch, Body, Index, LogError, Message, MessageId, Position, Reply, Term, TermLog, end_of,
 }
 
 pub type Limit = Int where it >= 1
 
+// The leader looks for an entry that the follower shares, with one empty batch at a time.
+data Search {
+  // The messages after this number are the search's own.
+  began_after: Int,
+  // Whether it goes on from a refusal's hint. Otherwise the follower has been silent since leading
+  // began or since a retry, and may be dead, so it isn't sent the snapshot.
+  is_from_hint: Bool = false,
+}
+
 type Phase =
-  | first_probe  // A search with no reply since it began or was retried, so no snapshot goes yet.
-  | searching    // A search from a refusal's hint.
+  | searching(Search)
   | streaming
   | snapshot_sent  // The latest message is the snapshot, and it's unanswered.
 
@@ -16,17 +24,15 @@ type Phase =
 data Peer {
   // The next message is built from here.
   place: Position,
-  phase: Phase = :first_probe,
+  phase: Phase = :searching(Search { began_after: 0 }),
   // The number of the latest message.
   sent: Int = 0,
   // The messages through this number are answered or given up on.
   settled: Int = 0,
-  // The latest search began after this message.
-  before_search: Int = 0,
   // How far the latest message said that the leader had committed.
   told_committed: Index = 0,
   acknowledged: Index = 0,
-} where 0 <= before_search <= settled <= sent
+} where 0 <= settled <= sent
 
 // One term's leader. It doesn't hold the log, so pass the same one to each call.
 pub type Leader {
@@ -38,6 +44,11 @@ pub type Leader {
   // No follower has more than the window unanswered, or more than one message during a search.
   claim every peer in @peers {
     peer.unanswered() <= if peer.is_searching() { 1 } else { @window }
+  }
+
+  // No message from before a search is still unanswered.
+  claim every peer in @peers {
+    not peer.is_searching() or 0 <= peer.before_search() <= peer.settled
   }
 
   // A snapshot only holds things up while it's unanswered.
@@ -73,10 +84,7 @@ pub fn Leader.new<Command: Owned, State: Owned>(
       and result.window == window
       and result.followers() == followers
       and every peer in result.peers {
-        peer.place == log.last()
-          and peer.phase == :first_probe
-          and peer.sent == 0
-          and peer.acknowledged == 0
+        peer.place == log.last() and peer.is_unheard() and peer.sent == 0 and peer.acknowledged == 0
       }
   }
 
@@ -106,7 +114,7 @@ pub fn Leader.next_message<Command: Owned + Copy, State: Owned + Copy>(
   spec has_news = start?.index != log.last().index or log.committed > was.told_committed
 
   claim (result is not none) == match was.phase {
-    :first_probe | :searching => was.unanswered() == 0
+    :searching(_) => was.unanswered() == 0
     :streaming => was.unanswered() < @window and has_news
     :snapshot_sent => false
   }
@@ -118,7 +126,6 @@ pub fn Leader.next_message<Command: Owned + Copy, State: Owned + Copy>(
     message.id == MessageId { term: @term, follower, number: @peers[follower].sent }
       and @peers[follower].sent == was.sent + 1
       and @peers[follower].settled == was.settled
-      and @peers[follower].before_search == was.before_search
   }
 
   // A search waits for the reply to each empty batch that it sends.
@@ -130,7 +137,7 @@ pub fn Leader.next_message<Command: Owned + Copy, State: Owned + Copy>(
     from = batch.after.index - log.snapshot.last.index
     count = if was.is_searching() { 0 } else { @max_entries }
     batch.after == (start else log.snapshot.last)
-      and (start is not none or was.phase == :first_probe)
+      and (start is not none or was.is_unheard())
       and identical(batch.entries, log.entries[from..min(from + count, log.entries.size)])
       and batch.committed == log.committed
       and log.has(@peers[follower].place)
@@ -141,7 +148,7 @@ pub fn Leader.next_message<Command: Owned + Copy, State: Owned + Copy>(
 
   claim if result?.body is some(:snapshot(snapshot)) {
     start is none
-      and was.phase != :first_probe
+      and not was.is_unheard()
       and identical(snapshot, log.snapshot)
       and @peers[follower].place == snapshot.last
       and @peers[follower].told_committed == snapshot.last.index
@@ -159,19 +166,20 @@ fn Peer.send<Command: Owned + Copy, State: Owned + Copy>(
   max_entries: Limit,
   window: Limit,
 ) -> Body<Command, State>? {
-  is_streaming = @phase == :streaming
-  if @sent - @settled >= (if is_streaming { window } else { 1 }) { return none }
+  if not @has_room(window) { return none }
 
+  is_streaming = @phase is :streaming
   count = if is_streaming { min(max_entries, log.entries.size) } else { 0 }
   if log.batch_for(@place, count) is some(batch) {
     is_news = not batch.entries.is_empty() or batch.committed > @told_committed
     if is_streaming and not is_news { return none }
-    @note_sent(end_of(batch), batch.committed)
+    @note_sent(end_of(batch.after, batch.entries), batch.committed)
     return :batch(batch)
   }
 
+  // The follower's place is behind the snapshot.
   start = log.snapshot.last
-  if @phase == :first_probe {
+  if @phase is :searching(search) and not search.is_from_hint {
     @note_sent(start, log.committed)
     return :batch(Batch { after: start, entries: [], committed: log.committed })
   }
@@ -181,12 +189,12 @@ fn Peer.send<Command: Owned + Copy, State: Owned + Copy>(
   :snapshot(log.snapshot)
 }
 
-fn end_of<Command: Owned>(batch: Batch<Command>) -> Position {
-  // This is only proved for this project's types, so the sum is checked too.
-  proved require batch.after.index + batch.entries.size <= Int.max_value()
-
-  index = batch.after.index.checked_add(batch.entries.size) else panic("the log has these entries")
-  Position { index, term: batch.entries.last()?.term else batch.after.term }
+fn Peer.has_room(self, window: Limit) -> Bool {
+  match @phase {
+    :searching(_) => @sent == @settled
+    :streaming => @sent - @settled < window
+    :snapshot_sent => false  // Nothing follows a snapshot until it's answered or given up on.
+  }
 }
 
 fn Peer.note_sent(edit self, end: Position, committed: Index) {
@@ -202,15 +210,15 @@ pub fn Leader.retry(edit self, follower: Int) {
   require 0 <= follower < @followers()
 
   spec was = (old @peers)[follower]
-  spec before_search = if was.is_searching() { was.before_search } else { was.sent }
+  spec goes_on = Search { began_after: was.before_search(), is_from_hint: false }
 
-  claim @peers[follower] == Peer { ..was, phase: :first_probe, settled: was.sent, before_search }
+  claim @peers[follower] == Peer { ..was, phase: :searching(goes_on), settled: was.sent }
   claim @only_changed(old self, follower)
 
   edit peer = @peers[follower]
+  began_after = if peer.phase is :searching(search) { search.began_after } else { peer.sent }
+  peer.phase = :searching(Search { began_after })
   peer.settled = peer.sent
-  if peer.phase is :streaming | :snapshot_sent { peer.before_search = peer.sent }
-  peer.phase = :first_probe
 }
 
 // Takes a follower's reply, however late or repeated, and then does as `commit` does. It changes
@@ -240,7 +248,8 @@ pub fn Leader.take_reply<Command: Owned, State: Owned>(
     @peers[follower] == match reply.outcome {
       :refused(_) if number <= was.settled => was
       :refused(hint) => {
-        Peer { ..was, place: hint, phase: :searching, settled: was.sent, before_search: was.sent }
+        search = Search { began_after: was.sent, is_from_hint: true }
+        Peer { ..was, place: hint, phase: :searching(search), settled: was.sent }
       }
       _ if number <= was.settled => Peer { ..was, acknowledged }
       _ if was.phase == :snapshot_sent and number < was.sent => {
@@ -265,15 +274,14 @@ fn Peer.take_reply(edit self, reply: Reply) {
   if reply.outcome is not :refused(_) { @acknowledged = max(@acknowledged, reply.acknowledged) }
 
   // Any of a search's replies answers its latest message, or quick retries would keep it going.
-  is_of_search = @phase is :first_probe | :searching and reply.to.number > @before_search
+  is_of_search = @phase is :searching(search) and reply.to.number > search.began_after
   number = if is_of_search { @sent } else { reply.to.number }
   if number <= @settled { return }
 
   if reply.outcome is :refused(hint) {
     @place = hint
-    @phase = :searching
+    @phase = :searching(Search { began_after: @sent, is_from_hint: true })
     @settled = @sent
-    @before_search = @sent
   } else {
     @settled = number
 
@@ -331,11 +339,19 @@ proof fn count_from_sorted(sorted: [Int], at: Int, bound: Int) {
 
 spec fn Peer.unanswered(self) -> Int { @sent - @settled }
 
-spec fn Peer.is_searching(self) -> Bool { @phase is :first_probe | :searching }
+spec fn Peer.is_searching(self) -> Bool { @phase is :searching(_) }
+
+// The follower hasn't answered an empty batch since leading began, or since its last retry.
+spec fn Peer.is_unheard(self) -> Bool { @phase is :searching(search) and not search.is_from_hint }
+
+// The latest message that isn't part of a search that's under way.
+spec fn Peer.before_search(self) -> Int {
+  if @phase is :searching(search) { search.began_after } else { @sent }
+}
 
 // This message is one of a search's empty batches, and the latest of those is unanswered.
 spec fn Peer.search_awaits(self, number: Int) -> Bool {
-  @is_searching() and @unanswered() > 0 and @before_search < number <= @sent
+  @is_searching() and @unanswered() > 0 and @before_search() < number <= @sent
 }
 
 internal spec fn Leader.search_awaits(self, id: MessageId) -> Bool {
@@ -345,7 +361,7 @@ internal spec fn Leader.search_awaits(self, id: MessageId) -> Bool {
 // The follower's next message needn't wait, and is built from a refusal's hint, or else streams.
 internal spec fn Leader.goes_on_from(self, reply: Reply) -> Bool {
   @peers.get(reply.to.follower) is some(peer) and peer.unanswered() == 0 and match reply.outcome {
-    :refused(hint) => peer.phase == :searching and peer.place == hint
+    :refused(hint) => peer.is_searching() and not peer.is_unheard() and peer.place == hint
     _ => peer.phase == :streaming
   }
 }

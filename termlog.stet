@@ -489,11 +489,13 @@ fn check_run<Command: Owned>(start: Position, entries: [Entry<Command>]) fails L
 }
 
 // The position that's reached when these entries follow `start`.
-fn end_of<Command: Owned>(start: Position, entries: [Entry<Command>]) -> Position {
-  require entries.size <= Int.max_value() - start.index
+internal fn end_of<Command: Owned>(start: Position, entries: [Entry<Command>]) -> Position {
+  // This is only proved for this project's types, so the sum is checked too.
+  proved require start.index + entries.size <= Int.max_value()
 
   claim result.index - start.index == entries.size
   claim result.term == if entries.is_empty() { start.term } else { entries[entries.size - 1].term }
 
-  Position { index: start.index + entries.size, term: entries.last()?.term else start.term }
+  index = start.index.checked_add(entries.size) else panic("a log can hold these entries")
+  Position { index, term: entries.last()?.term else start.term }
 }

@@ -20,7 +20,7 @@ fn fill(edit log: CounterLog, first_term: Int) -> Int {
 
 fn count_refusals(leader: CounterLog, edit follower: CounterLog) -> Int {
   var position = leader.last(), refusals = 0
-  while leader.batch_for(position, 0) is some(probe) and follower.accept(probe) is :refused(hint) {
+  while leader.batch_for(position, 0) is some(empty) and follower.accept(empty) is :refused(hint) {
     position = hint
     refusals += 1
   }

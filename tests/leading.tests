@@ -268,13 +268,13 @@ test "a batch that overtakes another starts a search, once" {
   refusal = answer(edit b, q)
   expect refusal.outcome == :refused(at(0, 0))
   a.hear(refusal)
-  probe = a.sends_one(to_b, "empty after 0:0")
+  empty_batch = a.sends_one(to_b, "empty after 0:0")
 
   a.hear(answer(edit b, p))
   expect a.leader.acknowledged(to_b) == 2 and a.log.committed == 2
   a.sends(to_b, [])
 
-  a.hear(answer(edit b, probe))
+  a.hear(answer(edit b, empty_batch))
   a.sends(to_b, ["entries 1 to 2", "entries 3 to 4"])
   a.hear(refusal)
   a.sends(to_b, [])
@@ -438,8 +438,8 @@ test "a reply from the same leader's earlier term doesn't count" {
   expect delayed.acknowledged == 1
 
   a = lead(a.log, term: 2)
-  probe = a.sends_one(to_b, "empty after 1:1")
-  a.hear(each(delayed, Reply { ..delayed, to: MessageId { ..probe.id, term: 1 } }))
+  empty_batch = a.sends_one(to_b, "empty after 1:1")
+  a.hear(each(delayed, Reply { ..delayed, to: MessageId { ..empty_batch.id, term: 1 } }))
   expect a.leader.acknowledged(to_b) == 0
   a.sends(to_b, [])
 }
