@@ -1,7 +1,37 @@
-// What a log's writes add up to, over any run of calls.
+// Which notices count, and what a log's writes add up to, over any run of calls.
 part of proved
 
 pub type TextWrite = Write<Text, Text>
+
+// Whatever happens while a write is in flight, its notice only counts if the log still has what it
+// had when the write was handed out.
+pub fn give_late_notice(edit log: TextLog, meanwhile: [Call]) -> Bool {
+  spec end = (old log).last().index
+
+  claim if result { log.saved() == end and log.preserves_entries(old log, end) }
+
+  write = log.next_write() else return false
+  for call in meanwhile {
+    invariant log.has_issued(write.id)
+    invariant if log.awaits(write.id) { log.preserves_entries(old log, end) }
+
+    make(edit log, call) catch _ { continue }
+  }
+
+  log.mark_saved(write.id)
+}
+
+// A notice may go astray. Whichever log it came from, it only counts if that log has the same count
+// of restarts, and then only for a write that ends at the same entry as its own.
+pub fn give_stray_notice(edit log: TextLog, edit other: TextLog) -> Bool {
+  spec end = (old other).last()
+
+  claim if result { log.restarts() == other.restarts() }
+  claim if result { log.saved() == end.index and log.holds(end.index, end.term) }
+
+  write = other.next_write() else return false
+  log.mark_saved(write.id)
+}
 
 // A log, with the writes that it has handed out since it was started, less some that were dropped.
 pub type Run {
