@@ -102,3 +102,35 @@ test "any follower catches up in a time that doesn't depend on how often it's re
   expect link.log.committed == log.last().index
   expect link.follower.last() == log.last() and link.follower.saved() == log.last().index
 }
+
+type Step = retry | take_replies | send
+
+// Whether an entry is ever committed by a loop that takes these steps at each tick. Each message is
+// answered by the next tick.
+fn commits_with(steps: [Step]) -> Bool {
+  var log = saved_log([]), follower = saved_log([]), replies = List<Reply>()
+  var leader = Leader.new(log, term: 1, followers: 1, max_entries: 2, window: 2)
+  _ = log.append(1, "by 1")
+  save(edit log)
+  for _ in 0..100 {
+    arrived = replace(edit replies, [])
+    for step in steps {
+      match step {
+        :retry => leader.retry(0)
+        :take_replies => for reply in arrived { leader.take_reply(edit log, reply) }
+        :send => while leader.next_message(log, 0) is some(message) {
+          replies.push(answer(edit follower, message))
+        }
+      }
+    }
+  }
+
+  log.committed == 1
+}
+
+test "a loop that asks for messages only once a tick stalls, and one that asks twice doesn't" {
+  expect not commits_with([:retry, :take_replies, :send])
+  expect not commits_with([:take_replies, :retry, :send])
+  expect commits_with([:take_replies, :send, :retry, :send])
+  expect commits_with([:retry, :send, :take_replies, :send])
+}
