@@ -40,8 +40,16 @@ These rely on the caller's duties in README.md, which also explains the words.
 - A snapshot that's ignored because the log has its last entry still commits through there.
   One that's installed replaces every uncommitted entry, and compacting replaces none.
 - A commit, an apply or a compaction that's already been overtaken is ignored.
-- When a notice is ignored, its write's surviving entries count as saved with the next write's.
-- Two drops with no write between them are the same as one.
+- `restore` takes any first index if there are no entries.
+
+**Writes and notices**
+- Apart from those in rule 3, a notice of the log's own write counts unless it or a later one
+  already has, even after a drop. An ignored write's surviving entries are saved by a later notice.
+- A notice from another log with the same count of restarts is taken for this log's own if the two
+  writes end at the same entry, and have as many writes before them.
+- After a drop, the next write starts after what's saved when it's asked for, or after the snapshot
+  if that's further on. It brings the snapshot too, unless the log started with it, or a notice has
+  counted for a write that brought it or for a later one. With nothing to bring, there's no write.
 
 **Messages**
 - A follower's next message is built from its place: at first the log's end when leading began, then
@@ -60,5 +68,4 @@ These rely on the caller's duties in README.md, which also explains the words.
 - A reply changes nothing, and so commits nothing, if it's for another term, names a message that
   was never sent, or acknowledges past the log's end.
 - A refusal acknowledges nothing, whatever its `acknowledged` says. Nor does a renewed reply if its
-  outcome's entry has been replaced, even if that entry has come back, or if the follower has
-  restarted.
+  follower has restarted, or if its outcome's entry was replaced and has come back.

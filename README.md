@@ -1,11 +1,14 @@
 # termlog
-The log of a replicated system such as Raft, as a Stet package. Each entry carries its term, the
-numbered reign of the leader who wrote it. The log finds where another copy diverges, replaces only
-the uncommitted entries that conflict, tracks what's saved, committed and applied, and replaces old
-entries with a snapshot. A `Leader` streams it to followers, and commits what a majority has saved.
-Both are plain values: elections, timers, the network and storage are yours.
+This Stet package is the log of a replicated system such as Raft, in which several replicas have to
+run the same commands in the same order. Each entry holds a command and its *term*, the numbered
+reign of the leader who wrote it. A `TermLog` finds where another copy diverges, and replaces only
+the uncommitted entries that conflict. A `Leader` sends it to followers, and commits what a majority
+has saved. Both are plain values, so elections, timers, the network and storage are yours.
 
-Add it with `stet add DIR you/termlog`, where DIR is this folder.
+## Replicating an entry
+Run `stet new app tool empty`. In app, run `stet add DIR you/termlog`, where DIR is this folder.
+Save this program as src/main.stet, and `stet run` prints `1 x = 1`. For a longer example, which
+also applies and compacts, run `stet run demo/main.stet` in this folder.
 
 ```stet
 import you/termlog { Leader, TermLog }
@@ -16,7 +19,7 @@ type MyLog = TermLog<Text, Text>
 fn save(edit log: MyLog) {
   write = log.next_write() else return
 
-  // Make the write durable here, before you give notice.
+  // Make the write durable here, before you tell the log that it's saved.
   log.mark_saved(write.id)
 }
 
@@ -40,234 +43,158 @@ fn main() {
 }
 ```
 
-## Leading and following
-| Call | What it does |
-|-|-|
-| `Leader.new(log, term, followers, max_entries, window)` | Starts leading. Followers are numbered from 0, and each may have `window` messages unanswered. |
-| `leader.next_message(log, follower)` | Returns a batch or the snapshot to send now, or none. |
-| `log.receive(message)` | Hands a message to a follower's log, and returns the reply. |
-| `log.renew(reply)` | Brings a reply up to date after a save. |
-| `leader.take_reply(edit log, reply)` | Takes a reply, however late or repeated, and commits what it can. |
-| `leader.commit(edit log)` | Commits what a majority has saved, if that ends in the leader's own term. |
-| `leader.retry(follower)` | Gives up on a silent follower's unanswered messages, and starts a search or goes on with one. |
-| `acknowledged(follower)`, `term`, `followers()`, `max_entries`, `window` | Read the leader. |
+## How it works
+The log hands out *writes*, which are jobs for your storage. When one is durable, you give the log
+*notice* of that with `mark_saved`, and its entries count as *saved*. An entry that's *committed* is
+final. Once an entry is both saved and committed, you *apply* it by running its command. You can
+then *compact* the log, which replaces applied entries with a *snapshot* of your application's
+state.
 
-The leader first searches, with one empty batch at a time, for an entry that the follower shares.
-It then streams batches without waiting, up to the window. So with a window of 100, 10,000 entries
-at 100 to a batch take two round trips. A refusal starts another search. The snapshot only goes
-to a follower that has replied since leading began and since its last retry, and nothing follows it
-until it's answered or given up on.
+A leader sends *batches* of entries, and each names the entry that it follows. A follower that lacks
+that entry refuses with a *hint*, which is its last entry that the two could still share. Any other
+reply *acknowledges* an index, which means that the follower has saved the leader's log that far.
 
-A retry during a search sends another empty batch, but it's still the same search. While the latest
-is unanswered, a reply to any of that search's batches counts as its reply, even a refusal. Any
-other retry starts a new search, and replies to earlier messages then only acknowledge.
-
+The leader first *searches* for a shared entry, with one empty batch at a time. It then *streams*
+batches without waiting, until a *window* of them is unanswered. So with a window of 100, 10,000
+entries at 100 to a batch take two round trips. A follower that's too far behind gets the snapshot.
 `Message` and `Reply` work with `json.encode` and `json.decode`, alone or inside a type of yours.
 
-- **Ask for messages until you get none,** after each append, commit, reply and retry. Don't put
-  that off past a follower's next reply or retry. A search can't end on a reply that comes between a
-  retry and its empty batch, and a retry straight after the reply that ends one starts another.
-- **Call `leader.commit` after the leader's own save.**
-- **Renew a follower's reply after each save,** and send it again. It may reply before it saves, and
-  only needs to keep its reply to the term's highest `message.id.number`.
-- **Keep the timers.** Call `retry` when a follower has been silent too long, even if it has
-  answered everything. That's your heartbeat, and it makes up for a renewed reply that was lost.
-  A follower catches up however short the timer is. But each retry pauses the stream for a round
-  trip, so it's fastest to restart the timer at each reply, and allow more than a round trip.
-- **Compact no further than each follower has acknowledged,** as `leader.acknowledged` tells you. A
-  follower only catches up if compaction doesn't keep passing it. Otherwise one lost batch can leave
-  it on snapshots for as long as the load lasts, each out of date when it arrives. But a dead
-  follower would then hold compaction back for good, so set a limit on how far you let the log grow.
-- **Hold the elections,** and make one `Leader` for each term that you win. Append an entry of that
-  term, since earlier ones are only committed along with it.
-- **On learning of a later term, stop leading, and stop renewing** replies to the old leader.
-- **Turn away a deposed leader** before its message reaches `receive`.
-- **Send each follower's messages to a replica of its own.** One that gets the messages of two
-  followers is counted twice, so a minority could commit.
-- **Handle changes of membership.** A `Leader` has the same followers for all of its term.
-
-## The log's calls
 | Call | What it does |
 |-|-|
-| `new(state)`, `restore(snapshot, entries, first_index, restarts)` | Starts empty, with a snapshot at index 0, or from what storage holds. |
-| `append(term, command)` | Adds a leader's own entry. |
-| `batch_for(position, max_entries)` | Builds a follower's next batch, or returns none if it needs the snapshot. |
-| `accept(batch)` | Answers `appended`, `ignored`, `truncated`, or `refused` with a hint. |
-| `install(snapshot)` | Answers `installed`, or `ignored` if the log already has those entries. |
-| `commit(position)` | Commits through that position, if the log has it. |
-| `next_write()`, `mark_saved(id)` | Hands out a job for storage, and takes the notice that it's durable. |
-| `mark_dropped()` | Says that storage has dropped its unfinished writes. The next write makes up for them. |
-| `next_to_apply()`, `mark_applied(index)` | Lends entries to run or a snapshot to load, and records that it's done. |
-| `compact(index, state)` | Replaces the applied entries through that index with a snapshot. |
-| `last_possible_match(position)` | Finds the last entry that a copy which ends there could share. |
-| `get`, `term_at`, `has`, `last()`, `saved()`, `committed`, `applied`, `entries`, `snapshot` | Read the log. |
+| `TermLog.new(state)`, `TermLog.restore(snapshot, entries, first_index, restarts)` | Starts empty, with a snapshot at index 0, or from what storage holds. |
+| `log.append(term, command)` | Adds a leader's own entry. |
+| `log.next_write()`, `mark_saved(id)`, `mark_dropped()` | Hands out a write, takes its notice, or learns that storage has dropped its unfinished writes. |
+| `log.next_to_apply()`, `mark_applied(index)` | Lends entries to run or a snapshot to load, and records that it's done. |
+| `log.compact(index, state)` | Replaces the applied entries through that index with a snapshot. |
+| `log.receive(message)`, `renew(reply)` | Takes a leader's message and replies, or brings a reply up to date after a save. |
+| `Leader.new(log, term, followers, max_entries, window)` | Starts leading followers that are numbered from 0. |
+| `leader.next_message(log, follower)` | Returns a batch or the snapshot to send now, or none. |
+| `leader.take_reply(edit log, reply)`, `commit(edit log)` | Takes a reply, however late or repeated. Both commit what they can. |
+| `leader.retry(follower)` | Gives up on unanswered messages, and starts a search or goes on with one. |
+| `leader.acknowledged(follower)`, `term`, `followers()`, `max_entries`, `window` | Read the leader. |
+| `log.get`, `term_at`, `has`, `last()`, `last_possible_match`, `saved()`, `committed`, `applied`, `entries`, `snapshot` | Read the log. |
+| `log.batch_for(position, max_entries)`, `accept(batch)`, `install(snapshot)`, `commit(position)` | Let you lead by hand, as demo/main.stet does. A batch is `appended`, `ignored`, `truncated` or `refused`, and a snapshot is `installed` or `ignored`. |
 
-A call's time is in proportion to the entries that it takes, returns or drops, plus at most a binary
-search. `mark_saved` also takes a step for each write that it finishes, and `next_write` for each
-that it makes up for. `compact` moves the entries that remain, so with a long backlog, call it every
-few thousand entries and not after each one.
-Batches and writes hold copies, so wrap a large command or state in `Frozen`. In bench/main.stet,
-replacing ten million small entries takes about 40 ms, and leading two followers through them, at
-100 to a batch, takes about 200 ms.
+## Your duties
+The package can't check most of these, and a slip can lose data with no error. The cluster tests in
+tests/ have replicas that keep to them, both with a `Leader` and by hand.
 
-`take_reply` and `leader.commit` sort one index for each replica. `renew` takes a step for each time
-that entries were replaced since the reply was made. For that, the log keeps one Int for each
-truncation or installed snapshot, until it restarts.
+**Elections and membership**
+- Hold the elections, and make one `Leader` for each term that you win. Append an entry of that
+  term, since earlier ones are only committed along with it.
+- When you learn of a later term, stop leading, and stop renewing replies to the old leader. Drop a
+  deposed leader's messages before they reach `receive`, `accept` or `install`, since the log
+  doesn't know the current term, and would let them replace entries.
+- Start every replica in the same state, since the snapshot at index 0 is never sent.
+- Send each follower's messages to a replica of its own, or one replica is counted twice.
+- Handle changes of membership, since a `Leader` has the same followers for all of its term. A
+  replica that has lost its storage has to join as a new member, or what it lost is still counted.
 
-## When a write fails
-Either retry it from its first step, and then go on with those behind it. Or have storage drop all
-its unfinished writes, even if the oldest is partly done, and call `mark_dropped()`. Then you keep
-no copies, since the next write makes up for them all:
-- It starts after what's saved when you ask for it, or after the snapshot if that's further on, and
-  brings every entry from there to the log's end.
-- It brings the snapshot too, unless the log started with it, or a notice has counted for a write
-  that brought it or for a later one.
-- If that leaves nothing to bring, there's no write.
+**Sending and replying**
+- Ask for messages until you get none, after each append, commit, reply and retry, and before that
+  follower's next reply or retry. So the order that works is `take_reply`, `next_message` until
+  none, `retry` if it's due, and `next_message` until none again.
+- **Don't ask only once a tick, after both your retries and your replies. That can stall a follower
+  for good.** A search can't end on a reply that comes between a retry and its empty batch, and a
+  retry straight after the reply that ends one starts another.
+- Call `retry` when a follower has been silent too long, even if it has answered everything. That's
+  your heartbeat, and it makes up for lost replies. Any timer works, but each retry pauses the
+  stream for a round trip, so it's fastest to restart the timer at each reply, and allow more than
+  that.
+- Call `leader.commit` after the leader's own save. After a follower's save, renew its reply and
+  send it again. It may reply before it saves, and need only keep its reply to the term's highest
+  `message.id.number`.
+- Compact no further than each follower has acknowledged, or one can stay on outdated snapshots for
+  as long as the load lasts. But limit how far the log may grow while it waits for a dead follower.
+- If you lead by hand, commit with your own term and the index that a majority has saved. Have a
+  follower acknowledge the lower of `saved()` and its outcome's index, or nothing for a refusal.
 
-Storage does it in the usual steps, and later writes go on from its end. Nothing else changes, so
-replies can still be renewed, and a leader goes on leading.
+**Storage**
+- Do every write in order, and its steps in the order that `stet doc termlog.Write` gives. Notices
+  may come late, twice or out of order, but never before the write is durable.
+- If a write fails, either retry it from its first step, or drop all the unfinished writes, even one
+  that's partly done or that you haven't passed on yet. Call `mark_dropped` once storage has stopped
+  on them for good, and before you give it another. The next write makes up for them all, so you
+  needn't keep copies, and replies and leading go on as before.
 
-The notice of a write that finished before the drop still counts, and makes the next write smaller.
-But once you've asked for that write, a notice that ends past its start is ignored, since its first
-step deletes those entries. Its own notice saves them.
+**Restarting**
+- Use `new` only for a replica's first start, and `restore` after that, even if nothing was stored.
+- Drop the old log's unfinished writes, and sync storage, since all that you restore counts as
+  saved.
+- Give `restore` a higher count of restarts each time, from 1 up. If you store the count, make it
+  durable before the first write. If you use one twice, an old notice can vouch for entries that
+  aren't stored.
+- Give it the stored snapshot. No write brings the one at index 0, so until there's another, make
+  that from the state that you gave `new`.
+- Give it only the entries after the snapshot, and the index at which storage holds the first, which
+  it checks. Stop reading at the first missing index, since it can't see a gap among the entries.
+- Start your application from `snapshot.state`, since `next_to_apply` won't ask you to load it. The
+  log's `committed` and `applied` start there too.
+- Win a new term before you lead again, since followers may have entries that you never saved.
 
-## Your part
-- **Drop messages from deposed leaders** before they reach `receive`, `accept` or `install`. The log
-  doesn't know the current term, and would let them replace uncommitted entries.
-- **Do every write, in order,** unless you drop it, and its steps in the order that `Write` gives.
-  Notices may come late, twice or out of order, but never before the write is durable.
-- **Drop all the unfinished writes, or none.** Call `mark_dropped` once storage has stopped on them
-  for good, and before you give it another write. That includes any that you've taken from
-  `next_write` and not yet passed on.
-- **On a restart, drop the old log's unfinished writes.** Its notices may still come.
-- **Start every replica in the same state.** The snapshot at index 0 is never sent, so replicas that
-  give `new` different states take the same entries, and disagree for good, with no error.
-- **Start with `new` only once.** Every later start goes through `restore`, even if nothing has been
-  stored yet, since a log from `new` always has a count of restarts of 0.
-- **Never bring back a replica that has lost its storage as itself.** It has to join as a new
-  member. A leader goes on counting what it acknowledged, and could commit an entry that only the
-  leader holds.
-- **Give `restore` a higher count at each restart,** from 1 up. If you keep the count in storage,
-  make it durable before the log's first write. If you use a count twice, the new log can take an
-  old notice for that of a write of its own which ends at the same entry, and has as many writes
-  before it. It would then acknowledge and apply entries that a crash can lose.
-- **Give `restore` only the entries after the snapshot,** and the index at which storage holds the
-  first of them. Storage may still hold earlier ones, so skip those. Unless that index is just after
-  the snapshot's last, `restore` fails with `wrong_first_index`. With no entries, any index will do.
-- **Stop reading at the first missing index,** even if that leaves no entries. `restore` can't see a
-  gap among the entries, and would renumber those after it.
-- **Sync storage before you restore,** since all that you pass counts as saved. No write brings the
-  snapshot at index 0, so until one brings another, make it from the state that you gave `new`.
-- **Start a restored application from `snapshot.state`.** `next_to_apply` won't ask you to load it.
-- **Win a new term before you lead again after a restart.** Followers may have entries of the old
-  term that you never saved, and would take new ones at those indexes to be the same.
-
-You can still lead by hand, with `batch_for`, `accept`, `install` and the log's `commit`. Then:
-- **Acknowledge no more than `saved()`.** Either save before you answer, or send the lower of that
-  and the outcome's index. A refusal acknowledges nothing.
-- **As leader, commit with your own term,** and the index that a majority has saved.
-
-tests/cluster.tests has three replicas that do all of this, both with a `Leader` and by hand.
-demo/main.stet leads by hand, and also applies and compacts. Run it with `stet run demo/main.stet`.
+## Costs and limits
+- A call's time is in proportion to the entries that it takes, returns or removes, plus at most a
+  binary search. `mark_saved` and `next_write` also take a step for each write that they finish or
+  make up for, and `take_reply` and `leader.commit` sort one index for each replica. In
+  bench/main.stet, leading two followers through ten million small entries, at 100 to a batch, takes
+  about 200 ms.
+- `compact` moves the entries that remain, so with a long backlog, call it every few thousand.
+- Batches and writes hold copies, so wrap a large command or state in `Frozen`.
+- The log keeps one Int for each truncation or installed snapshot until it restarts, and `renew`
+  takes a step for each since its reply was made.
+- The write after a drop brings the whole unsaved tail, however long, so it's best asked for only
+  once storage is back. Each dropped write also holds a little memory until a later notice counts.
+- A snapshot that's slower than the retry timer may be sent again at each retry, if empty batches
+  can overtake it.
+- A call panics if a count of restarts, a batch's limit or a window is below 1, if you name a
+  follower that the leader lacks, or if the count of writes or messages outgrows an Int.
 
 ## What's proved
-A *rightful* leader has all that the follower has committed, and wherever the two have an entry with
-the same index and term, they have the same entries up to there.
+`stet prove` proves these of one log, one `Leader` or one message, if you keep to your duties.
+NOTES.md has the finer rules.
 
-**The log**
-- No call replaces a committed entry or takes back a commit. Only a snapshot can take such an
-  entry's place.
-- A batch or a snapshot that matches the log leaves its entries as they were. A batch that conflicts
-  replaces them from the first conflict on, and keeps all those before it.
-- Terms never decrease along the log.
-- Only entries that are committed and saved are applied, and only applied ones are compacted.
-  `applied` never goes back, and only `mark_applied` moves it.
-- A call that's refused or fails changes nothing, and its error gives the true cause. A batch fails
-  only if its terms decrease, its indexes overflow or it conflicts with a committed entry.
+- **The log** never replaces a committed entry or takes back a commit, and its terms never decrease.
+  A batch or a snapshot that matches it leaves its entries alone, and a batch that conflicts
+  replaces them from the first conflict on. Only committed and saved entries are applied, and only
+  applied ones are compacted. A call that's refused or fails changes nothing, and its error is the
+  true cause.
+- **A follower** never fails on a rightful leader's message, however late it comes. It loses none of
+  that leader's entries, commits none that the leader hasn't, and acknowledges only those that it
+  has saved. A renewed reply acknowledges no more than is saved, and nothing that has been replaced,
+  apart from one case that's only tested, below.
+- **A `Leader`** commits through the highest index that a majority has acknowledged, counting its
+  own saves, if that entry has its own term. It never commits without such a majority for such an
+  entry. An acknowledged index never falls. Messages keep to the window, and none follows an
+  unanswered snapshot.
+- **A search** moves back at each refusal, and skips no entry that both logs hold. However many
+  retries come first, each with its empty batch, a reply to any of the search's batches ends it.
+- **The next write** brings all that's new, replaced or dropped, and only a notice raises `saved()`.
+  A notice is ignored if its entries have been replaced, if a later write has brought them again
+  after a drop, or if it has another count of restarts. Once the last write's notice comes, and
+  nothing is left to write, the whole log is saved.
+- **Storage** that follows the writes holds all that `saved()` says. Wherever a crash stops it,
+  `restore` succeeds, loses nothing that was saved, and never mixes two versions of the log.
 
-**Following**
-- `receive` changes the log, and answers or fails, just as `accept` or `install` would.
-- A rightful leader's batch or snapshot never fails, however late it comes and whatever either side
-  has compacted. The follower loses none of that leader's entries, and commits none that the leader
-  hasn't.
-- The follower takes all of that leader's batch if it follows an entry which the two share. After
-  any answer but a refusal, the entries that it holds through that position are the leader's.
-- A reply to a rightful leader acknowledges only that leader's entries, and only saved ones.
-- A renewed reply acknowledges no more than is saved, and nothing if its entries have been replaced.
-  That's only tested when they're replaced by a leader's snapshot that ends past them.
-- The follower's own saves, commits and compactions never stop a reply from being renewed.
+A leader is *rightful* if it has all that the follower has committed, and wherever the two have an
+entry with the same index and term, they have the same entries up to there. Your elections have to
+choose such a leader. The code never looks inside a command or a state, so it takes entries with the
+same index and term to be the same, and trusts that a snapshot is what it says.
 
-**Leading**
-- A `Leader` finds the highest index that more than half of the replicas have acknowledged, counting
-  itself by what it has saved. It commits through there if that entry has its own term, and never
-  commits without such a majority for an entry of its own term.
-- A follower's acknowledged index never falls. It only rises to what a reply acknowledges, and only
-  if the reply answers a message that was sent in this term, and stays within the leader's log.
-- No follower has more than the window unanswered, or more than one message during a search. Nothing
-  follows an unanswered snapshot, and no snapshot is the first message, or the first after a retry.
-  Within those limits, a message goes just when there's a search, an entry or a commit to send.
-- However many retries come first, each with its empty batch, the reply to any empty batch of a
-  search that's under way ends that search. The leader then streams, or goes on from a refusal's
-  hint.
-- After a refusal, the search moves back, to an entry that the follower has or to an earlier term.
-  It skips no entry that both still hold, and only needs the snapshot if there's none to go back to.
-
-**Writes and notices**
-- The next write brings the snapshot if it's new, and every entry that's new or was replaced. After
-  a drop, it brings just what "When a write fails" says.
-- Only a notice raises `saved()`.
-- A notice is ignored if an entry that it would save has been replaced since the write was handed
-  out, even if that entry has come back. A leader's snapshot, once installed, replaces every
-  uncommitted entry.
-- Once the write that makes up for a drop is handed out, an earlier notice that ends past its start
-  is ignored.
-- Any other notice of the log's own writes counts, unless it or a later one already has.
-- A notice from a log with another count of restarts answers false and changes nothing. So when each
-  restart has a higher count, no notice from before one counts after it.
-- A notice from another log with the same count can be taken for this log's own. But that needs this
-  log to have the write's last entry, or a snapshot that may stand for it, and it saves no further.
-- `mark_dropped` leaves the entries, the snapshot and what's saved, committed and applied as they
-  were. It spoils no notice or reply, and a second call before the next write changes nothing.
-- However many writes were dropped, the whole log is saved once there's nothing left to write, and
-  storage has done the later writes and given notice of the last.
-
-**Crashes**
-- Storage that follows the writes holds all that `saved()` says, as entries or in its snapshot. That
-  covers retries, drops at any step of a write, and deleting compacted entries.
-- Wherever and however often a crash stops that storage, `restore` succeeds and loses nothing that
-  was saved. It gives the first part of the log as it once was, and never a mix of two versions.
-- A restored log has its first entry at the index that you gave, or there's no log. If you read up
-  to the first missing index, each entry is where storage had it, wherever you started.
-
-## Where the proofs stop
-- They're about one log, one `Leader`, or one message between two logs, and take it that you do
-  your part.
-- A restart makes a new log, whose `committed` and `applied` go back to its snapshot.
-- Your elections have to choose a rightful leader. Its own messages are proved to keep it so.
-- They're checked for the types that this project uses, and the code never looks inside a command or
-  a state. So it takes two entries with the same index and term to be the same. It trusts a
-  snapshot's state, and that a leader's snapshot includes the entries committed here.
-- Storage is the model in laws/storage.stet, and not yours. It stores each entry and each snapshot
-  whole or not at all, and never loses or damages what's durable.
-- The laws about several calls cover those listed in proved.stet's `Call`, so add any new one there.
+The proofs are checked for this project's types of command and state, and the laws about several
+calls cover those that proved.stet lists. Storage is the model in laws/storage.stet, which stores
+each entry and snapshot whole or not at all, and never loses or damages what's durable. The
+package's other run-time checks are proved here never to fail. Your release doesn't prove them
+again, so it keeps some, and `stet add` counts those as unproved.
 
 ## What's only tested
-- That replicas agree and catch up, despite lost messages, late notices, torn or dropped writes and
-  changes of leader.
-- That a follower catches up in a bounded number of round trips, however often it's retried, while
+`stet test --scripts` compares random calls with plain models of the log and the leader. It also
+tests the following, none of which is proved.
+- Replicas agree and catch up, despite lost messages, late notices, torn or dropped writes and
+  changes of leader, and storage holds all that a leader counts as acknowledged.
+- A follower catches up in a bounded number of round trips, however often it's retried, while
   compaction waits for it.
-- That those proved steps add up, so that storage holds all that a `Leader` counts as acknowledged.
-- That `leader.acknowledged(follower)` returns the index that the leader counts for that follower.
-- That notices are handled quickly, with hundreds of thousands of writes in flight.
-- That messages and replies survive JSON, and the wording of errors.
-- That a program or a library which adds the package releases, and answers as it does when it's run.
-  The scripts in test/ try that with several types of commands and states.
-
-Random calls are also compared with plain models of the log and the leader. Other costs are only
-measured, by the benchmark.
-
-That the counts of writes and messages fit an Int is checked at run time, as is a batch's last
-index. Unless your call proves them, so are that a count of restarts, a batch's limit and a window
-are at least 1, and that you name one of the leader's followers. Each check panics if it fails.
-The package's other guards are proved never to fail, by `stet prove` in this project. Your release
-doesn't prove them again, so it keeps some as checks, and `stet add` counts those as unproved.
+- `leader.acknowledged(follower)` returns the index that the leader counts for that follower.
+- A renewed reply acknowledges nothing that was replaced by a leader's snapshot which ends past it.
+- Notices are quick with hundreds of thousands of writes in flight. Other costs are only measured.
+- Messages and replies survive JSON, and errors have the right wording.
+- A program or a library that adds the package releases, and answers as it does when it's run.
