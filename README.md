@@ -58,6 +58,7 @@ The leader first *searches* for a shared entry, with one empty batch at a time. 
 batches without waiting, until a *window* of them is unanswered. So with a window of 100, 10,000
 entries at 100 to a batch take two round trips. A follower that's too far behind gets the snapshot.
 `Message` and `Reply` work with `json.encode` and `json.decode`, alone or inside a type of yours.
+NOTES.md has the finer rules.
 
 | Call | What it does |
 |-|-|
@@ -151,7 +152,6 @@ tests/ have replicas that keep to them, both with a `Leader` and by hand.
 
 ## What's proved
 `stet prove` proves these of one log, one `Leader` or one message, if you keep to your duties.
-NOTES.md has the finer rules.
 
 - **The log** never replaces a committed entry or takes back a commit, and its terms never decrease.
   A batch or a snapshot that matches it leaves its entries alone, and a batch that conflicts
